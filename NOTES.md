@@ -1,0 +1,23 @@
+# Notes
+
+## Open questions
+- **How soon must an ink be flashed?** SPEC.md only says that some inks need flashing. Here such an
+  ink is flashed before *any* other ink is printed, since any screen would pick it up while it's
+  wet. So two inks never share a flash, and an ink that's printed last is still flashed. If the
+  flash only had to come before the inks that are ordered after it, some jobs would take fewer
+  revolutions.
+- **Are there stations for loading and unloading?** SPEC.md names none. Here a shirt goes on just
+  before station 1 and comes off just after the last station, and any station may hold a screen or
+  a dryer.
+- **Can an ink be printed twice?** Here each ink has one screen and is printed once. For
+  print-flash-print, list two inks, which take two screens.
+
+## Rules that must always hold
+1. Every ink is printed once, and never before an ink that has to go under it.
+2. An ink that needs flashing is flashed before anything else is printed on the shirt.
+3. A shirt is never printed at the stop right after a flash, even from one revolution into the next.
+4. The layout fits my press: one thing at each station for the whole job, and no more stations or
+   dryers than I have.
+5. No plan that keeps these rules takes fewer revolutions.
+6. A job is only refused if no plan exists, and I'm told why.
+7. A mistake in my job file is pointed out, and never guessed at.
