@@ -1,0 +1,18 @@
+// What the operator asks for. Other modules refer to an ink by its index in `Job.inks`.
+
+pub type StationCount = Int where it >= 1
+pub type DryerCount = Int where it >= 0
+
+pub data Ink {
+  name: Text,
+  needs_flash: Bool = false,
+  after: List<Size> = [],  // The inks that have to go down before this one.
+}
+
+pub data Job { stations: StationCount, dryers: DryerCount, inks: List<Ink> }
+  where inks.size > 0,
+    every ink in inks {
+      every earlier in ink.after { earlier < inks.size }
+    }
+
+pub fn Job.flash_count(self) -> Size { @inks.count(ink => ink.needs_flash) }

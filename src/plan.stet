@@ -1,0 +1,184 @@
+// A plan, and the rules that it has to keep. The spec functions are the rules as the proofs know
+// them, and `passes_check` tests them in linear time.
+import ./job { Job }
+
+// One stop on a shirt's trip. Revolutions and stations are numbered from 1.
+pub data Stop { revolution: Int, station: Int }
+
+// Where one ink is printed, and where it's then flashed. Its screen stays at `print.station`.
+pub data Step { ink: Size, print: Stop, flash: Stop? = none }
+
+// The steps are in the order that a shirt meets them. A station that no step names for a revolution
+// is idle in it.
+pub data Plan { revolutions: Int, dryer_stations: List<Int>, steps: List<Step> }
+
+pub spec fn is_valid(job: Job, plan: Plan) -> Bool {
+  prints_each_ink_once(job, plan.steps)
+    and keeps_ink_order(job, plan.steps)
+    and flashes_as_required(job, plan.steps)
+    and moves_forward(plan.steps)
+    and cools_after_flashes(job, plan.steps)
+    and stays_on_press(job, plan)
+    and has_one_layout(job, plan)
+}
+
+pub spec fn prints_each_ink_once(job: Job, steps: [Step]) -> Bool {
+  steps.size == job.inks.size
+    and (every step in steps { step.ink < job.inks.size })
+    and steps.all_distinct(step => step.ink)
+}
+
+pub spec fn must_follow(job: Job, later: Int, earlier: Int) -> Bool {
+  0 <= later < job.inks.size and any ink in job.inks[later].after { ink == earlier }
+}
+
+pub spec fn keeps_ink_order(job: Job, steps: [Step]) -> Bool {
+  every i in 0..steps.size {
+    every j in 0..steps.size {
+      if must_follow(job, steps[j].ink, steps[i].ink) { i < j }
+    }
+  }
+}
+
+pub spec fn flashes_as_required(job: Job, steps: [Step]) -> Bool {
+  every step in steps {
+    step.ink < job.inks.size and (step.flash is not none) == job.inks[step.ink].needs_flash
+  }
+}
+
+pub spec fn is_before(a: Stop, b: Stop) -> Bool {
+  a.revolution < b.revolution or (a.revolution == b.revolution and a.station < b.station)
+}
+
+// Each ink is printed, and then flashed if it's to be, before any later ink is printed.
+pub spec fn moves_forward(steps: [Step]) -> Bool {
+  (every step in steps {
+    if step.flash is some(flash) { is_before(step.print, flash) }
+  })
+    and every j in 0..steps.size {
+      every i in 0..j {
+        is_before(steps[i].flash else steps[i].print, steps[j].print)
+      }
+    }
+}
+
+pub spec fn is_right_after(job: Job, a: Stop, b: Stop) -> Bool {
+  if a.station == job.stations {
+    b.revolution == a.revolution + 1 and b.station == 1
+  } else {
+    b.revolution == a.revolution and b.station == a.station + 1
+  }
+}
+
+pub spec fn cools_after_flashes(job: Job, steps: [Step]) -> Bool {
+  every heated in steps {
+    every printed in steps {
+      if heated.flash is some(flash) { not is_right_after(job, flash, printed.print) }
+    }
+  }
+}
+
+pub spec fn is_on_trip(job: Job, plan: Plan, stop: Stop) -> Bool {
+  1 <= stop.revolution <= plan.revolutions and 1 <= stop.station <= job.stations
+}
+
+pub spec fn stays_on_press(job: Job, plan: Plan) -> Bool {
+  every step in plan.steps {
+    is_on_trip(job, plan, step.print)
+      and if step.flash is some(flash) { is_on_trip(job, plan, flash) }
+  }
+}
+
+// Every flash is at a dryer, and no screen shares its station.
+pub spec fn has_one_layout(job: Job, plan: Plan) -> Bool {
+  plan.dryer_stations.size <= job.dryers
+    and (every station in plan.dryer_stations { 1 <= station <= job.stations })
+    and plan.steps.all_distinct(step => step.print.station)
+    and every step in plan.steps {
+      not plan.dryer_stations.has(step.print.station)
+        and if step.flash is some(flash) { plan.dryer_stations.has(flash.station) }
+    }
+}
+
+pub fn passes_check(job: Job, plan: Plan) -> Bool {
+  claim if result { is_valid(job, plan) }
+
+  check_inks(job, plan.steps) and check_stops(job, plan) and check_layout(job, plan)
+}
+
+fn check_inks(job: Job, steps: [Step]) -> Bool {
+  claim if result { prints_each_ink_once(job, steps) }
+  claim if result { keeps_ink_order(job, steps) }
+  claim if result { flashes_as_required(job, steps) }
+
+  var is_printed = List.filled(job.inks.size, false)
+  for at, step in steps {
+    invariant is_printed.size == job.inks.size
+    invariant every ink in 0..job.inks.size {
+      is_printed[ink] == any i in 0..at { steps[i].ink == ink }
+    }
+
+    invariant steps[..at].all_distinct(done => done.ink)
+    invariant flashes_as_required(job, steps[..at])
+    invariant every j in 0..at {
+      every earlier in job.inks[steps[j].ink].after {
+        any i in 0..j { steps[i].ink == earlier }
+      }
+    }
+
+    ink = job.inks.get(step.ink) else return false
+    if is_printed[step.ink] or ink.after.any(earlier => not is_printed[earlier]) { return false }
+    if (step.flash is not none) != ink.needs_flash { return false }
+    is_printed[step.ink] = true
+  }
+
+  steps.size == job.inks.size
+}
+
+fn check_stops(job: Job, plan: Plan) -> Bool {
+  claim if result { stays_on_press(job, plan) }
+  claim if result { moves_forward(plan.steps) }
+  claim if result { cools_after_flashes(job, plan.steps) }
+
+  for at, step in plan.steps {
+    if not step.print.is_within(job, plan) { return false }
+    if step.flash is some(flash) {
+      if not flash.is_within(job, plan) or not step.print.precedes(flash) { return false }
+    }
+
+    if at > 0 and not plan.steps[at - 1].is_ready_by(step.print, job) { return false }
+  }
+
+  true
+}
+
+fn Stop.is_within(self, job: Job, plan: Plan) -> Bool {
+  1 <= @revolution <= plan.revolutions and 1 <= @station <= job.stations
+}
+
+fn Stop.precedes(self, other: Stop) -> Bool {
+  (@revolution, @station) < (other.revolution, other.station)
+}
+
+// Whether the shirt has finished this step, and cooled, when it reaches `stop`.
+fn Step.is_ready_by(self, stop: Stop, job: Job) -> Bool {
+  flash = @flash else return @print.precedes(stop)
+  if not flash.precedes(stop) { return false }
+  if flash.revolution == stop.revolution { return flash.station + 1 < stop.station }
+  flash.revolution + 1 < stop.revolution or flash.station < job.stations or stop.station > 1
+}
+
+fn check_layout(job: Job, plan: Plan) -> Bool {
+  claim if result { has_one_layout(job, plan) }
+
+  dryers = Set.of(plan.dryer_stations)
+  var screens = Set<Int>()
+  for step in plan.steps {
+    if screens.has(step.print.station) or dryers.has(step.print.station) { return false }
+    if step.flash is some(flash) and not dryers.has(flash.station) { return false }
+    screens.add(step.print.station)
+  }
+
+  plan.dryer_stations.size <= job.dryers
+    and plan.dryer_stations.all(station => 1 <= station <= job.stations)
+}
