@@ -1,0 +1,40 @@
+// Works out how many revolutions a job takes, by counting and without a search.
+//
+// In R revolutions, a shirt passes D dryers R × D times, and each flash takes one of those passes.
+// A dryer can only work on every revolution if the station after it is empty. If the press has no
+// station to spare for that, the dryer has to sit out one pass, so that the station after it can be
+// used. So R × D has to cover the flashes and those idle passes. Nothing else matters, since any
+// number of screens can go between two dryers.
+import ./job { Job }
+
+pub data Budget {
+  revolutions: Int,
+  dryers: Size,
+  idle_passes: Size,  // How many of the dryers have to sit out a pass.
+}
+
+// The budget with the fewest revolutions, and then the fewest dryers. It's none if the press has no
+// room for the screens and, where one is needed, a dryer.
+pub fn cheapest(job: Job, ends_on_flash: Bool) -> Budget? {
+  free_stations = job.stations - job.inks.size
+  flashes = job.flash_count()
+  if free_stations < 0 { return none }
+  if flashes == 0 { return Budget { revolutions: 1, dryers: 0, idle_passes: 0 } }
+
+  var best: Budget? = none
+  for dryers in 1..min(flashes, min(job.dryers, free_stations)) + 1 {
+    idle_passes = idle_passes_for(dryers, free_stations - dryers, ends_on_flash)
+    revolutions = (flashes + idle_passes).ceil_div(dryers)
+    if best is some(found) and found.revolutions <= revolutions { continue }
+    best = Budget { revolutions, dryers, idle_passes }
+  }
+
+  best
+}
+
+// If the job ends on a flash, one dryer can stand at the last station with no gap after it. Station
+// 1 then prints before any flash, and is idle from there on.
+fn idle_passes_for(dryers: Int, empty_stations: Int, ends_on_flash: Bool) -> Size {
+  gaps_wanted = if ends_on_flash { dryers - 1 } else { dryers }
+  max(0, gaps_wanted - empty_stations)
+}
