@@ -16,3 +16,8 @@ pub data Job { stations: StationCount, dryers: DryerCount, inks: List<Ink> }
     }
 
 pub fn Job.flash_count(self) -> Size { @inks.count(ink => ink.needs_flash) }
+
+// Whether the last ink of this print order needs flashing.
+pub fn Job.ends_on_flash(self, order: [Size]) -> Bool {
+  order.last() is some(last) and @inks[last].needs_flash
+}
