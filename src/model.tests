@@ -1,0 +1,74 @@
+// A slow planner, written from SPEC.md alone. It tries every layout, and on each one follows every
+// way that the stations could work or idle. It may flash when there's no need to.
+import ./job { Job }
+
+type Station = empty | dryer | screen(Size)
+
+// `printed` has a bit for each ink.
+type Shirt { printed: Int = 0, awaits_flash: Bool = false, is_hot: Bool = false }
+
+pub fn fewest_revolutions(job: Job) -> Int? {
+  var ring = List.filled(job.stations, Station.empty)
+  best_layout(job, edit ring, 0, job.dryers)
+}
+
+// Tries every way to fill the stations from `at` on.
+fn best_layout(job: Job, edit ring: List<Station>, at: Int, dryers_left: Int) -> Int? {
+  unplaced =
+    List.filled_by(job.inks.size, ink => Size(ink)).filter(ink => not ring.has(:screen(ink)))
+  if unplaced.size > ring.size - at { return none }
+  if at == ring.size { return revolutions_on(job, ring) }
+
+  var choices = unplaced.map(ink => Station.screen(ink)), results = List<Int>()
+  choices.push(:empty)
+  if dryers_left > 0 { choices.push(:dryer) }
+  for choice in choices {
+    ring[at] = choice
+    if best_layout(job, edit ring, at + 1, dryers_left - Int(choice == :dryer)) is some(count) {
+      results.push(count)
+    }
+  }
+
+  ring[at] = :empty
+  results.min()
+}
+
+fn revolutions_on(job: Job, ring: [Station]) -> Int? {
+  finished = (1 << job.inks.size) - 1
+  var shirts: List<Shirt> = [Shirt {}], revolutions = 0
+  loop {
+    before = shirts.size
+    for station in ring { shirts = after_stop(job, shirts, station) }
+    revolutions += 1
+    if shirts.any(shirt => shirt.printed == finished and not shirt.awaits_flash) {
+      return revolutions
+    }
+
+    // A shirt can idle for a whole revolution, so the states only grow until they're all there.
+    if shirts.size == before { return none }
+  }
+}
+
+fn after_stop(job: Job, shirts: [Shirt], station: Station) -> List<Shirt> {
+  var next = List<Shirt>()
+  for shirt in shirts {
+    next.push_unique(Shirt { ..shirt, is_hot: false })
+    if station is :dryer {
+      next.push_unique(Shirt { printed: shirt.printed, is_hot: true })
+    }
+
+    if station is :screen(ink) and can_print(job, shirt, ink) {
+      printed = shirt.printed | (1 << ink)
+      next.push_unique(Shirt { printed, awaits_flash: job.inks[ink].needs_flash })
+    }
+  }
+
+  next
+}
+
+fn can_print(job: Job, shirt: Shirt, ink: Size) -> Bool {
+  if shirt.is_hot or shirt.awaits_flash or shirt.has(ink) { return false }
+  job.inks[ink].after.all(earlier => shirt.has(earlier))
+}
+
+fn Shirt.has(self, ink: Size) -> Bool { (@printed & (1 << ink)) != 0 }

@@ -1,0 +1,39 @@
+// Finds the plan with the fewest revolutions, or the reason that there's none.
+import ./budget
+import ./ink_order
+import ./job { Job }
+import ./layout
+import ./plan { Plan, is_valid, passes_check }
+
+pub type Refusal =
+  | order_loop(List<Size>)  // Each ink has to go down after the next, and the last after the first.
+  | no_dryer
+  | too_few_stations(needed: Int)
+
+pub fn best_plan(job: Job) -> Plan {
+  claim if succeeds { is_valid(job, result) }
+
+  var order = ink_order.as_listed(job) catch e { fail Refusal.order_loop(e.inks) }
+  needs_dryer = job.flash_count() > 0
+  if needs_dryer and job.dryers == 0 { fail Refusal.no_dryer }
+
+  finisher = ink_order.flashed_finisher(job)
+  best = budget.cheapest(job, finisher is not none)
+    else fail Refusal.too_few_stations(job.inks.size + Int(needs_dryer))
+
+  // The operator's order is only changed if that saves a revolution.
+  var chosen = budget.cheapest(job, job.ends_on_flash(order))
+    else panic("whether a job fits doesn't depend on its order")
+  if finisher is some(last) and best.revolutions < chosen.revolutions {
+    order.retain(ink => ink != last)
+    order.push(last)
+    chosen = best
+  }
+
+  found = layout.arrange(job, order, chosen)
+  if not passes_check(job, found) or found.revolutions != best.revolutions {
+    panic("the plan failed its check")
+  }
+
+  found
+}

@@ -1,0 +1,66 @@
+import ./job { Ink }
+import ./model
+
+fn wet(after: List<Size> = []) -> Ink { Ink { name: "wet", after } }
+fn flashed(after: List<Size> = []) -> Ink { Ink { name: "flashed", needs_flash: true, after } }
+fn order_of(job: Job) -> List<Size> { best_plan(job).steps.map(step => step.ink) }
+
+test "a flashed ink is moved to the end only if that saves a revolution" {
+  inks: List<Ink> = [flashed(), wet()]
+  expect order_of(Job { stations: 4, dryers: 1, inks }) == [0, 1]
+  expect order_of(Job { stations: 3, dryers: 1, inks }) == [1, 0]
+}
+
+test "a job that can't fit is refused with its reason" {
+  inks: List<Ink> = [flashed(), wet([0])]
+  expect best_plan(Job { stations: 8, dryers: 0, inks }) fails :no_dryer
+  expect best_plan(Job { stations: 2, dryers: 1, inks }) fails :too_few_stations(3)
+  expect best_plan(Job { stations: 1, dryers: 1, inks: [wet(), wet()] }) fails :too_few_stations(2)
+  expect best_plan(Job { stations: 8, dryers: 1, inks: [wet([1]), wet([0])] }) fails :order_loop([
+    0, 1,
+  ])
+}
+
+fn revolutions(job: Job) -> Int? {
+  found = best_plan(job) catch _ { return none }
+  found.revolutions
+}
+
+test "every small job in a fixed order takes as many revolutions as a full search finds" {
+  for count in 1..=4 {
+    for flashes in 0..(1 << count) {
+      inks = List.filled_by(count, ink => Ink {
+        name: "",
+        needs_flash: (flashes & (1 << ink)) != 0,
+        after: if ink == 0 { [] } else { [ink - 1] },
+      })
+
+      for stations in 1..=7 {
+        for dryers in 0..=3 {
+          job = Job { stations, dryers, inks }
+          expect revolutions(job) == model.fewest_revolutions(job)
+        }
+      }
+    }
+  }
+}
+
+type Few = Int where 0 <= it <= 3
+
+// The rules may repeat, point forward or form a loop.
+test "a job with any order rules takes as many revolutions as a full search finds" (
+  more_inks: Few,
+  free_stations: Few,
+  dryers: Few,
+  flashes: [Bool; 4],
+  rules: [(Few, Few)?; 3],
+) {
+  var inks = List.filled_by(1 + more_inks, ink => Ink { name: "", needs_flash: flashes[ink] })
+  for rule in rules {
+    (later, earlier) = rule else continue
+    if later < inks.size and earlier < inks.size { inks[later].after.push(earlier) }
+  }
+
+  job = Job { stations: inks.size + free_stations, dryers, inks }
+  expect revolutions(job) == model.fewest_revolutions(job)
+}
