@@ -1,0 +1,136 @@
+// Reads a job file. README.md describes the format.
+import unicode
+import ./job { DryerCount, Ink, Job, StationCount }
+
+// `line` is none if the mistake is in the file as a whole.
+pub data Mistake { line: Int?, problem: Problem }
+
+pub type Problem =
+  | no_colon
+  | unknown_key(Text)
+  | repeated_key(Key)
+  | missing_key(Key)
+  | bad_station_count
+  | bad_dryer_count
+  | no_inks
+  | blank_name
+  | bad_name(Text)
+  | repeated_ink(Text)
+  | unknown_ink(Text)
+  | order_without_sign
+
+pub type Key = stations | dryers | inks | flash | order
+
+type Entry { line: Int, key: Key, value: Str }
+
+// What the lines have said so far.
+type Draft {
+  stations: StationCount? = none,
+  dryers: DryerCount? = none,
+  inks: List<Ink> = [],
+  indexes: Map<Text, Size> = Map(),
+}
+
+pub fn parse(text: Str) -> Job {
+  entries = read_entries(text)
+
+  // The inks are read first, so that a line may name one that's listed below it.
+  var draft = Draft {}
+  for entry in entries.sorted_by(entry => entry.key != :inks) {
+    draft.apply(entry) catch problem { fail Mistake { line: entry.line, problem } }
+  }
+
+  draft.finish() catch problem { fail Mistake { line: none, problem } }
+}
+
+fn read_entries(text: Str) -> List<Entry> {
+  var entries = List<Entry>()
+  for index, untrimmed in text.trim_prefix("\u{feff}").lines() {
+    line = index + 1
+    content = unicode.trim(untrimmed)
+    if content.is_empty() or content.starts_with("#") { continue }
+
+    (before, some(value)) = content.cut(':') else fail Mistake { line, problem: :no_colon }
+    name = unicode.trim(before)
+    key = Key.from_name(name) else fail Mistake { line, problem: :unknown_key(name) }
+    entries.push(Entry { line, key, value: unicode.trim(value) })
+  }
+
+  entries
+}
+
+fn Draft.apply(edit self, entry: Entry) {
+  match entry.key {
+    :stations => {
+      if @stations is not none { fail Problem.repeated_key(:stations) }
+      count = entry.value.to_int() else fail Problem.bad_station_count
+      @stations = StationCount.of(count) else fail Problem.bad_station_count
+    }
+    :dryers => {
+      if @dryers is not none { fail Problem.repeated_key(:dryers) }
+      count = entry.value.to_int() else fail Problem.bad_dryer_count
+      @dryers = DryerCount.of(count) else fail Problem.bad_dryer_count
+    }
+    :inks => for name in read_names(entry.value) { @add_ink(name) }
+    :flash => for ink in @find_inks(entry.value) { @inks[ink].needs_flash = true }
+    :order => @add_order(entry.value)
+  }
+}
+
+fn Draft.add_ink(edit self, name: Str) {
+  if @indexes.has(name) { fail Problem.repeated_ink(name) }
+  @indexes[name] = @inks.size
+  @inks.push(Ink { name })
+}
+
+// In "a, b < c < d", each ink goes down before those in the next group.
+fn Draft.add_order(edit self, value: Str) {
+  if value.is_empty() { return }
+  groups = value.split('<').map(group => @find_inks(group))
+  if groups.size < 2 { fail Problem.order_without_sign }
+  if groups.any(group => group.is_empty()) { fail Problem.blank_name }
+
+  for at in 1..groups.size {
+    for later in groups[at] { @inks[later].after.extend(groups[at - 1]) }
+  }
+}
+
+fn Draft.find_inks(self, list: Str) -> List<Size> {
+  read_names(list).map(name => @indexes.get(name) else fail Problem.unknown_ink(name))
+}
+
+fn Draft.finish(take self) -> Job {
+  stations = @stations else fail Problem.missing_key(:stations)
+  dryers = @dryers else fail Problem.missing_key(:dryers)
+  if @inks.is_empty() { fail Problem.no_inks }
+  Job { stations, dryers, inks: @inks }
+}
+
+fn read_names(list: Str) -> List<Str> {
+  if unicode.trim(list).is_empty() { return [] }
+
+  names = list.split(',').map(name => unicode.trim(name))
+  for name in names {
+    if name.is_empty() { fail Problem.blank_name }
+    if name.chars.any(c => c == '<' or c.is_unsafe_to_print()) { fail Problem.bad_name(name) }
+  }
+
+  names
+}
+
+pub fn Problem.message(self) -> Text {
+  match self {
+    :no_colon => "expected a key, a colon and a value, as in \"stations: 8\""
+    :unknown_key(name) => "\"{name}\" isn't a key: use stations, dryers, inks, flash or order"
+    :repeated_key(key) => "there's already a \"{key.name}:\" line"
+    :missing_key(key) => "there's no \"{key.name}:\" line"
+    :bad_station_count => "stations has to be a whole number, 1 or more"
+    :bad_dryer_count => "dryers has to be a whole number, 0 or more"
+    :no_inks => "the job has no inks: list them as in \"inks: white, red\""
+    :blank_name => "an ink's name is missing"
+    :bad_name(name) => "\"{name}\" can't name an ink, since it has a < or a control character"
+    :repeated_ink(name) => "\"{name}\" is listed twice"
+    :unknown_ink(name) => "\"{name}\" isn't on an \"inks:\" line"
+    :order_without_sign => "an order needs a < between its inks, as in \"white < red\""
+  }
+}

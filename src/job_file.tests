@@ -1,0 +1,78 @@
+const press = "stations: 8\ndryers: 1\n"
+
+const sample = """
+  # A tiger on black shirts.
+  stations: 8
+  dryers: 1
+
+  inks: white base, orange, Blue #2
+  inks: black
+  flash: white base, Blue #2
+  order: white base < orange, Blue #2 < black
+  """
+
+test "every part of the format is read" {
+  inks: List<Ink> = [
+    Ink { name: "white base", needs_flash: true },
+    Ink { name: "orange", after: [0] },
+    Ink { name: "Blue #2", needs_flash: true, after: [0] },
+    Ink { name: "black", after: [1, 2] },
+  ]
+  expect parse(sample) == Job { stations: 8, dryers: 1, inks }
+}
+
+test "the order of lines, their endings, spacing and a byte-order mark don't matter" {
+  expect parse("\u{feff}order:a<b\r\n flash :\ta \r\ndryers:1\r\ninks:a ,\u{a0}b\r\nstations:8")
+    == parse(press + "inks: a, b\nflash: a\norder: a < b\n")
+}
+
+test "flash and order may be left blank" {
+  expect parse(press + "inks: a\nflash:\norder:") == parse(press + "inks: a")
+}
+
+fn mistake_in(text: Str) -> Mistake? {
+  _ = parse(text) catch mistake { return mistake }
+  none
+}
+
+test "a mistake is reported with its line" {
+  cases: List<(Str, Problem)> = [
+    ("flash a", :no_colon),
+    ("flush: a", :unknown_key("flush")),
+    ("stations: 9", :repeated_key(:stations)),
+    ("dryers: 1", :repeated_key(:dryers)),
+    ("inks: c,, d", :blank_name),
+    ("inks: c < d", :bad_name("c < d")),
+    ("inks: c\u{1b}[2J", :bad_name("c\u{1b}[2J")),
+    ("inks: b", :repeated_ink("b")),
+    ("flash: A", :unknown_ink("A")),
+    ("order: a < c", :unknown_ink("c")),
+    ("order: b > a", :unknown_ink("b > a")),
+    ("order: a, b", :order_without_sign),
+    ("order: a < < b", :blank_name),
+    ("order: a <", :blank_name),
+  ]
+  for (line, problem) in cases {
+    expect mistake_in(press + "inks: a, b\n\n" + line) == Mistake { line: 5, problem }
+  }
+}
+
+test "a count has to be a whole number in range" {
+  bad = each("", "-1", "2.5", "eight", "99999999999999999999")
+  expect mistake_in("stations: {bad}") == Mistake { line: 1, problem: :bad_station_count }
+  expect mistake_in("dryers: {bad}") == Mistake { line: 1, problem: :bad_dryer_count }
+  expect mistake_in("stations: 0") == Mistake { line: 1, problem: :bad_station_count }
+}
+
+test "stations, dryers and inks are required" {
+  expect mistake_in("") == Mistake { line: none, problem: :missing_key(:stations) }
+  expect mistake_in("stations: 8") == Mistake { line: none, problem: :missing_key(:dryers) }
+  expect mistake_in(press + "inks:") == Mistake { line: none, problem: :no_inks }
+}
+
+test "a damaged file is read or refused, without a panic" (position: u16, new_byte: u8?) {
+  var damaged = copy sample.bytes
+  at = Int(position) % damaged.size
+  if new_byte is some(byte) { damaged[at] = byte } else { damaged.truncate(at) }
+  _ = mistake_in(damaged.utf8_lossy())
+}
