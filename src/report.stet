@@ -1,0 +1,80 @@
+// Words a plan, or the reason that there's none, for the operator.
+import ./job { Job }
+import ./plan { Plan, Stop }
+import ./planner { Refusal }
+
+// One station, or a range of them, and what it holds or does.
+type Row { stations: Text, text: Text }
+
+pub fn setup_sheet(job: Job, plan: Plan) -> Text {
+  layout = layout_rows(job, plan)
+  var width = 0
+  for row in layout { width = max(width, row.stations.size) }
+
+  revolutions = plan.revolutions.with_noun("revolution", "revolutions")
+  screens = job.inks.size.with_noun("screen", "screens")
+  dryers = plan.dryer_stations.size.with_noun("dryer", "dryers")
+  var sheet = "{revolutions}, with {screens} and {dryers}\n"
+  add_section(edit sheet, "Layout", layout, width)
+  for index, rows in revolution_rows(job, plan) {
+    add_section(edit sheet, "Revolution {index + 1} (other stations idle)", rows, width)
+  }
+
+  sheet
+}
+
+fn add_section(edit sheet: Text, title: Str, rows: [Row], width: Size) {
+  sheet.add("\n{title}\n")
+  for row in rows { sheet.add("  {row.stations.pad_start(width)}  {row.text}\n") }
+}
+
+fn layout_rows(job: Job, plan: Plan) -> List<Row> {
+  screens = plan.steps.map(step => (step.print.station, "screen: {job.inks[step.ink].name}"))
+  dryers: List<(Int, Text)> = plan.dryer_stations.map(station => (station, "dryer"))
+
+  var rows = List<Row>(), previous = 0
+  for (station, text) in (screens + dryers).sorted() {
+    if previous + 1 < station { rows.push(empty_row(previous + 1, station - 1)) }
+    rows.push(Row { stations: "{station}", text })
+    previous = station
+  }
+
+  if previous < job.stations { rows.push(empty_row(previous + 1, job.stations)) }
+  rows
+}
+
+fn empty_row(first: Int, last: Int) -> Row {
+  Row { stations: if first == last { "{first}" } else { "{first}-{last}" }, text: "empty" }
+}
+
+fn revolution_rows(job: Job, plan: Plan) -> List<List<Row>> {
+  var revolutions = List.filled(plan.revolutions, List<Row>())
+  for step in plan.steps {
+    add_work(edit revolutions, step.print, "print {job.inks[step.ink].name}")
+    if step.flash is some(flash) { add_work(edit revolutions, flash, "flash") }
+  }
+
+  revolutions
+}
+
+fn add_work(edit revolutions: List<List<Row>>, stop: Stop, take text: Text) {
+  revolutions[stop.revolution - 1].push(Row { stations: "{stop.station}", text })
+}
+
+pub fn explanation(job: Job, refusal: Refusal) -> Text {
+  match refusal {
+    :order_loop(inks) => {
+      names = ([inks[0]] + inks.reversed()).map(ink => job.inks[ink].name)
+      "its ink order goes in a circle: {names.join(" < ")}"
+    }
+    :no_dryer => {
+      names = job.inks.filter(ink => ink.needs_flash).map(ink => ink.name)
+      "there's no dryer to flash {names.join(", ")}"
+    }
+    :too_few_stations(needed) => {
+      screens = job.inks.size.with_noun("screen", "screens")
+      dryer = if needed > job.inks.size { " and a dryer" } else { "" }
+      "it needs {needed} stations, for {screens}{dryer}, and the press has {job.stations}"
+    }
+  }
+}

@@ -1,0 +1,48 @@
+import ./job_file
+import ./planner
+
+fn report_for(text: Str) -> Text {
+  job = job_file.parse(text)
+  found = planner.best_plan(job) catch refusal { return explanation(job, refusal) }
+  setup_sheet(job, found)
+}
+
+test "the sheet has the layout, and then the work of each revolution" {
+  expect report_for("stations: 10\ndryers: 1\ninks: white, red, gold\nflash: white, red") == """
+    2 revolutions, with 3 screens and 1 dryer
+
+    Layout
+         1  screen: white
+         2  dryer
+         3  empty
+         4  screen: red
+         5  screen: gold
+      6-10  empty
+
+    Revolution 1 (other stations idle)
+         1  print white
+         2  flash
+         4  print red
+
+    Revolution 2 (other stations idle)
+         2  flash
+         5  print gold
+
+    """
+}
+
+test "a refusal says what's short" {
+  expect report_for("stations: 2\ndryers: 1\ninks: a, b, c")
+    == "it needs 3 stations, for 3 screens, and the press has 2"
+  expect report_for("stations: 3\ndryers: 1\ninks: a, b, c\nflash: b")
+    == "it needs 4 stations, for 3 screens and a dryer, and the press has 3"
+  expect report_for("stations: 8\ndryers: 0\ninks: a, b, c\nflash: a, c")
+    == "there's no dryer to flash a, c"
+}
+
+test "a loop is shown as the job file would write it" {
+  press = "stations: 8\ndryers: 0\ninks: a, b, c, d\n"
+  expect report_for(press + "order: b < c < d\norder: d < b < a")
+    == "its ink order goes in a circle: b < c < d < b"
+  expect report_for(press + "order: c < c") == "its ink order goes in a circle: c < c"
+}
