@@ -1,0 +1,32 @@
+#!/bin/sh
+# Runs jobs far larger than any real press through the built program, $PROGRAM.
+set -eu
+
+inks=100000
+
+# Writes a job in which every ink is flashed, and goes down before the one that's listed above it.
+chain() {
+  awk -v stations="$1" -v dryers="$2" -v inks=$inks 'BEGIN {
+    print "stations: " stations "\ndryers: " dryers
+    for (i = 1; i <= inks; i++) {
+      print "inks: ink" i "\nflash: ink" i
+      if (i > 1) print "order: ink" i " < ink" i - 1
+    }
+  }'
+}
+
+expect_summary() {
+  chain "$1" "$2" | "$PROGRAM" > out
+  [ "$(head -n 1 out)" = "$3" ] || { echo "expected '$3', but got '$(head -n 1 out)'"; exit 1; }
+  [ "$(grep -c '  print ' out)" = $inks ]
+}
+
+most=9223372036854775807
+expect_summary 100001 1 '100,000 revolutions, with 100,000 screens and 1 dryer'
+expect_summary 200000 100000 '2 revolutions, with 100,000 screens and 50,000 dryers'
+expect_summary $most $most '1 revolution, with 100,000 screens and 100,000 dryers'
+
+code=0
+{ chain $most 1; echo "order: ink1 < ink$inks"; } | "$PROGRAM" 2> err || code=$?
+[ $code = 1 ]
+grep -q 'goes in a circle' err
