@@ -103,6 +103,7 @@ fn Draft.finish(take self) -> Job {
   stations = @stations else fail Problem.missing_key(:stations)
   dryers = @dryers else fail Problem.missing_key(:dryers)
   if @inks.is_empty() { fail Problem.no_inks }
+
   // allow(slow-guard): Job's rule about indexes is checked once, as the file is read.
   Job { stations, dryers, inks: @inks }
 }

@@ -1,0 +1,222 @@
+// Proves that no valid plan beats the count in budget.stet. None of this runs.
+//
+// A station flashes at most once a revolution. If the next station holds a screen or a working
+// dryer, it has to miss a revolution, unless it's the last station and the job ends there. Adding
+// that up around the ring gives the bound.
+import ./job { Job }
+import ./plan { Plan, Step, is_before, is_valid, must_follow }
+
+// Whether an ink needs flashing and no ink has to follow it.
+pub spec fn can_end_on_flash(job: Job) -> Bool {
+  any last in 0..job.inks.size {
+    job.inks[last].needs_flash
+      and every later in 0..job.inks.size { not must_follow(job, later, last) }
+  }
+}
+
+// The number of stations that flash at least once.
+pub spec fn dryers_used(job: Job, plan: Plan) -> Int { dryers_up_to(plan.steps, job.stations) }
+
+pub proof fn every_plan_needs(job: Job, plan: Plan) {
+  require is_valid(job, plan)
+
+  spec flashes = job.flash_count()
+  spec dryers = dryers_used(job, plan)
+  spec empty_stations = job.stations - job.inks.size - dryers
+  spec idle_passes = dryers - empty_stations - Int(can_end_on_flash(job))
+
+  claim plan.revolutions >= 1
+  claim 0 <= dryers <= min(job.dryers, flashes) and empty_stations >= 0
+  claim flashes <= plan.revolutions * dryers
+  claim flashes + idle_passes <= plan.revolutions * dryers
+
+  prove plan.steps[0].print.revolution <= plan.revolutions
+  flashes_match_inks(job, plan, job.inks.size)
+  prove flashes_up_to(plan.steps, job.stations) == flashes
+  prove screens_up_to(plan.steps, job.stations) == job.inks.size
+  dryers_are_listed(job, plan, job.stations)
+  totals_up_to(job, plan, job.stations)
+  cooling_up_to(job, plan, job.stations - 1)
+  cooling_at_last_station(job, plan)
+  one_more_station(plan.steps, job.stations)
+}
+
+spec fn flashes_at(step: Step, station: Int) -> Bool {
+  step.flash is some(flash) and flash.station == station
+}
+
+spec fn flash_count_at(steps: [Step], station: Int) -> Int {
+  steps.count(step => flashes_at(step, station))
+}
+
+spec fn screens_at(steps: [Step], station: Int) -> Int {
+  steps.count(step => step.print.station == station)
+}
+
+spec fn dryers_at(steps: [Step], station: Int) -> Int { Int(flash_count_at(steps, station) > 0) }
+
+spec fn tools_at(steps: [Step], station: Int) -> Int {
+  screens_at(steps, station) + dryers_at(steps, station)
+}
+
+spec fn flashes_up_to(steps: [Step], last: Int) -> Int {
+  steps.count(step => step.flash is some(flash) and 1 <= flash.station <= last)
+}
+
+spec fn screens_up_to(steps: [Step], last: Int) -> Int {
+  steps.count(step => 1 <= step.print.station <= last)
+}
+
+spec fn dryers_up_to(steps: [Step], last: Int) -> Int {
+  if last <= 0 { 0 } else { dryers_up_to(steps, last - 1) + dryers_at(steps, last) }
+}
+
+proof fn one_more_station(steps: [Step], station: Int) {
+  require station >= 1
+  claim flashes_up_to(steps, station)
+    == flashes_up_to(steps, station - 1) + flash_count_at(steps, station)
+  claim screens_up_to(steps, station)
+    == screens_up_to(steps, station - 1) + screens_at(steps, station)
+}
+
+// There are as many flashes as inks that need one.
+proof fn flashes_match_inks(job: Job, plan: Plan, end: Int) {
+  require is_valid(job, plan), 0 <= end <= job.inks.size
+  claim plan.steps.count(step => step.flash is not none and step.ink < end)
+    == job.inks[..end].count(ink => ink.needs_flash)
+
+  if end > 0 {
+    flashes_match_inks(job, plan, end - 1)
+    pigeonhole_in_range(plan.steps, step => step.ink, 0, job.inks.size)
+    prove any step in plan.steps { step.ink == end - 1 }
+    if plan.steps.find_where(step => step.ink == end - 1) is some(at) {
+      count_differs_at(
+        plan.steps,
+        at,
+        step => step.flash is not none and step.ink < end,
+        step => step.flash is not none and step.ink < end - 1,
+      )
+    }
+  }
+}
+
+proof fn dryers_are_listed(job: Job, plan: Plan, last: Int) {
+  require is_valid(job, plan), last >= 0
+  claim dryers_up_to(plan.steps, last) <= plan.dryer_stations.count(station => station <= last)
+
+  if last > 0 {
+    dryers_are_listed(job, plan, last - 1)
+    prove plan.dryer_stations.count(station => station <= last)
+      == plan.dryer_stations.count(station => station <= last - 1)
+        + plan.dryer_stations.count(station => station == last)
+    prove if dryers_at(plan.steps, last) > 0 { plan.dryer_stations.has(last) }
+  }
+}
+
+proof fn one_tool_at(job: Job, plan: Plan, station: Int) {
+  require is_valid(job, plan)
+  claim 0 <= tools_at(plan.steps, station) <= 1
+
+  pigeonhole_in_range(
+    plan.steps.filter(step => step.print.station == station),
+    step => step.print.station,
+    station,
+    station + 1,
+  )
+}
+
+spec fn flash_revolution(step: Step) -> Int { (step.flash else step.print).revolution }
+
+spec fn has_flash(steps: [Step], revolution: Int, station: Int) -> Bool {
+  any step in steps {
+    flashes_at(step, station) and flash_revolution(step) == revolution
+  }
+}
+
+proof fn once_a_revolution(job: Job, plan: Plan, station: Int, revolution: Int) {
+  require is_valid(job, plan), 1 <= revolution <= plan.revolutions
+  claim flash_count_at(plan.steps, station)
+    <= plan.revolutions - Int(not has_flash(plan.steps, revolution, station))
+
+  spec here = plan.steps.filter(step => flashes_at(step, station))
+  prove here.all_distinct(step => flash_revolution(step))
+  pigeonhole_in_range(here, step => flash_revolution(step), 1, plan.revolutions + 1)
+}
+
+// Neither a print nor another flash comes right after a flash.
+proof fn cooling_at(job: Job, plan: Plan, station: Int) {
+  require is_valid(job, plan), 1 <= station < job.stations
+  claim flash_count_at(plan.steps, station) <= plan.revolutions - tools_at(plan.steps, station + 1)
+
+  prove plan.steps[0].print.revolution <= plan.revolutions
+
+  one_tool_at(job, plan, station + 1)
+  once_a_revolution(job, plan, station, 1)
+  if plan.steps.first_where(step => step.print.station == station + 1) is some(step) {
+    prove not has_flash(plan.steps, step.print.revolution, station)
+    once_a_revolution(job, plan, station, step.print.revolution)
+  } else if plan.steps.first_where(step => flashes_at(step, station + 1)) is some(step) {
+    prove not has_flash(plan.steps, flash_revolution(step), station)
+    once_a_revolution(job, plan, station, flash_revolution(step))
+  }
+}
+
+// A flash at the very last stop leaves no room for another ink.
+proof fn cooling_at_last_station(job: Job, plan: Plan) {
+  require is_valid(job, plan)
+  claim flash_count_at(plan.steps, job.stations)
+    <= plan.revolutions - Int(not can_end_on_flash(job))
+  claim 0 <= tools_at(plan.steps, 1) <= 1
+
+  prove plan.steps[0].print.revolution <= plan.revolutions
+
+  one_tool_at(job, plan, 1)
+  once_a_revolution(job, plan, job.stations, plan.revolutions)
+  if plan.steps.find_where(
+    step => flashes_at(step, job.stations) and flash_revolution(step) == plan.revolutions
+  ) is some(at) {
+    prove at == plan.steps.size - 1 by {
+      prove if at + 1 < plan.steps.size {
+        is_before(plan.steps[at].flash else plan.steps[at].print, plan.steps[at + 1].print)
+      }
+    }
+
+    pigeonhole_in_range(plan.steps, step => step.ink, 0, job.inks.size)
+    prove every later in 0..job.inks.size { not must_follow(job, later, plan.steps[at].ink) }
+    prove can_end_on_flash(job)
+  }
+}
+
+proof fn totals_up_to(job: Job, plan: Plan, last: Int) {
+  require is_valid(job, plan), plan.revolutions >= 1, last >= 0
+
+  spec dryers = dryers_up_to(plan.steps, last)
+  claim 0 <= dryers <= flashes_up_to(plan.steps, last) <= plan.revolutions * dryers
+  claim screens_up_to(plan.steps, last) + dryers <= last
+
+  if last > 0 {
+    totals_up_to(job, plan, last - 1)
+    one_more_station(plan.steps, last)
+    one_tool_at(job, plan, last)
+    once_a_revolution(job, plan, last, 1)
+  }
+}
+
+// Each station up to `last` flashes at most R - 1 times, and once more if the next one is empty.
+proof fn cooling_up_to(job: Job, plan: Plan, last: Int) {
+  require is_valid(job, plan), 0 <= last < job.stations
+
+  spec next_tools = screens_up_to(plan.steps, last + 1)
+    + dryers_up_to(plan.steps, last + 1)
+    - tools_at(plan.steps, 1)
+  claim flashes_up_to(plan.steps, last)
+    <= (plan.revolutions - 1) * dryers_up_to(plan.steps, last) + last - next_tools
+
+  one_more_station(plan.steps, last + 1)
+  if last > 0 {
+    cooling_up_to(job, plan, last - 1)
+    one_more_station(plan.steps, last)
+    one_tool_at(job, plan, last + 1)
+    cooling_at(job, plan, last)
+  }
+}
