@@ -13,9 +13,28 @@ pub data Budget {
   idle_passes: Size,  // How many of the dryers have to sit out a pass.
 }
 
+// The count above, as proofs know it.
+pub spec fn is_enough(job: Job, ends_on_flash: Bool, revolutions: Int, dryers: Int) -> Bool {
+  flashes = job.flash_count()
+  empty_stations = job.stations - job.inks.size - dryers
+  idle_passes = max(0, dryers - empty_stations - Int(ends_on_flash))
+  revolutions >= 1
+    and 0 <= dryers <= min(job.dryers, flashes)
+    and empty_stations >= 0
+    and flashes + idle_passes <= revolutions * dryers
+}
+
 // The budget with the fewest revolutions, and then the fewest dryers. It's none if the press has no
 // room for the screens and, where one is needed, a dryer.
 pub fn cheapest(job: Job, ends_on_flash: Bool) -> Budget? {
+  claim every revolutions: Int {
+    every dryers: Int {
+      if is_enough(job, ends_on_flash, revolutions, dryers) {
+        result is some(budget) and budget.revolutions <= revolutions
+      }
+    }
+  }
+
   free_stations = job.stations - job.inks.size
   flashes = job.flash_count()
   if free_stations < 0 { return none }
@@ -23,6 +42,14 @@ pub fn cheapest(job: Job, ends_on_flash: Bool) -> Budget? {
 
   var best: Budget? = none
   for dryers in 1..min(flashes, min(job.dryers, free_stations)) + 1 {
+    invariant every enough: Int {
+      every fewer in 1..dryers {
+        if is_enough(job, ends_on_flash, enough, fewer) {
+          best is some(budget) and budget.revolutions <= enough
+        }
+      }
+    }
+
     idle_passes = idle_passes_for(dryers, free_stations - dryers, ends_on_flash)
     revolutions = (flashes + idle_passes).ceil_div(dryers)
     if best is some(found) and found.revolutions <= revolutions { continue }

@@ -3,36 +3,23 @@
 // A station flashes at most once a revolution. If the next station holds a screen or a working
 // dryer, it has to miss a revolution, unless it's the last station and the job ends there. Adding
 // that up around the ring gives the bound.
+import ./budget { is_enough }
+import ./ink_order { can_end_on_flash }
 import ./job { Job }
 import ./plan { Plan, Step, is_before, is_valid, must_follow }
-
-// Whether an ink needs flashing and no ink has to follow it.
-pub spec fn can_end_on_flash(job: Job) -> Bool {
-  any last in 0..job.inks.size {
-    job.inks[last].needs_flash
-      and every later in 0..job.inks.size { not must_follow(job, later, last) }
-  }
-}
 
 // The number of stations that flash at least once.
 pub spec fn dryers_used(job: Job, plan: Plan) -> Int { dryers_up_to(plan.steps, job.stations) }
 
-pub proof fn every_plan_needs(job: Job, plan: Plan) {
+pub proof fn valid_plan_has_enough(job: Job, plan: Plan) {
   require is_valid(job, plan)
 
-  spec flashes = job.flash_count()
-  spec dryers = dryers_used(job, plan)
-  spec empty_stations = job.stations - job.inks.size - dryers
-  spec idle_passes = dryers - empty_stations - Int(can_end_on_flash(job))
-
-  claim plan.revolutions >= 1
-  claim 0 <= dryers <= min(job.dryers, flashes) and empty_stations >= 0
-  claim flashes <= plan.revolutions * dryers
-  claim flashes + idle_passes <= plan.revolutions * dryers
+  claim is_enough(job, can_end_on_flash(job), plan.revolutions, dryers_used(job, plan))
 
   prove plan.steps[0].print.revolution <= plan.revolutions
+
   flashes_match_inks(job, plan, job.inks.size)
-  prove flashes_up_to(plan.steps, job.stations) == flashes
+  prove flashes_up_to(plan.steps, job.stations) == job.flash_count()
   prove screens_up_to(plan.steps, job.stations) == job.inks.size
   dryers_are_listed(job, plan, job.stations)
   totals_up_to(job, plan, job.stations)

@@ -3,6 +3,7 @@ import ./budget
 import ./ink_order
 import ./job { Job }
 import ./layout
+import ./lower_bound
 import ./plan { Plan, is_valid, passes_check }
 
 pub type Refusal =
@@ -12,6 +13,28 @@ pub type Refusal =
 
 pub fn best_plan(job: Job) -> Plan {
   claim if succeeds { is_valid(job, result) }
+  claim if succeeds {
+    every other: Plan {
+      if is_valid(job, other) { result.revolutions <= other.revolutions }
+    }
+  }
+
+  claim if fails :no_dryer | :too_few_stations(_) {
+    every other: Plan { not is_valid(job, other) }
+  }
+
+  prove every other: Plan {
+    if is_valid(job, other) {
+      budget.is_enough(
+        job,
+        ink_order.can_end_on_flash(job),
+        other.revolutions,
+        lower_bound.dryers_used(job, other),
+      )
+    }
+  } by {
+    lower_bound.valid_plan_has_enough(job, other)
+  }
 
   var order = ink_order.as_listed(job) catch e { fail Refusal.order_loop(e.inks) }
   needs_dryer = job.flash_count() > 0
