@@ -19,7 +19,7 @@ pub fn best_plan(job: Job) -> Plan {
     }
   }
 
-  claim if fails :no_dryer | :too_few_stations(_) {
+  claim if fails {
     every other: Plan { not is_valid(job, other) }
   }
 
