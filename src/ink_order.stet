@@ -58,13 +58,8 @@ fn is_loop(job: Job, inks: [Size]) -> Bool {
   claim if result { follow_each_other(job, inks) }
 
   for at, ink in inks {
-    invariant every i in 0..at {
-      any earlier in inks { must_follow(job, inks[i], earlier) }
-    }
-
     earlier = inks[(at + 1) % inks.size]
     if ink >= job.inks.size or not job.inks[ink].after.has(earlier) { return false }
-    prove must_follow(job, ink, earlier) and inks.has(earlier)
   }
 
   not inks.is_empty()
@@ -78,7 +73,6 @@ proof fn loop_has_no_plan(job: Job, inks: [Size], plan: Plan) {
   if is_valid(job, plan) {
     pigeonhole_in_range(plan.steps, step => step.ink, 0, job.inks.size)
     prove inks[0] < job.inks.size
-    prove any step in plan.steps { step.ink == inks[0] }
     if plan.steps.find_where(step => inks.has(step.ink)) is some(first) {
       if inks.first_where(ink => must_follow(job, plan.steps[first].ink, ink)) is some(earlier) {
         prove any step in plan.steps { step.ink == earlier }

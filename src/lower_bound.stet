@@ -75,41 +75,20 @@ proof fn flashes_match_inks(job: Job, plan: Plan, end: Int) {
   if end > 0 {
     flashes_match_inks(job, plan, end - 1)
     pigeonhole_in_range(plan.steps, step => step.ink, 0, job.inks.size)
-    prove any step in plan.steps { step.ink == end - 1 }
-    if plan.steps.find_where(step => step.ink == end - 1) is some(at) {
-      count_differs_at(
-        plan.steps,
-        at,
-        step => step.flash is not none and step.ink < end,
-        step => step.flash is not none and step.ink < end - 1,
-      )
-    }
   }
 }
 
+// A station that flashes is one of the plan's dryers.
 proof fn dryers_are_listed(job: Job, plan: Plan, last: Int) {
   require is_valid(job, plan), last >= 0
   claim dryers_up_to(plan.steps, last) <= plan.dryer_stations.count(station => station <= last)
 
-  if last > 0 {
-    dryers_are_listed(job, plan, last - 1)
-    prove plan.dryer_stations.count(station => station <= last)
-      == plan.dryer_stations.count(station => station <= last - 1)
-        + plan.dryer_stations.count(station => station == last)
-    prove if dryers_at(plan.steps, last) > 0 { plan.dryer_stations.has(last) }
-  }
+  if last > 0 { dryers_are_listed(job, plan, last - 1) }
 }
 
 proof fn one_tool_at(job: Job, plan: Plan, station: Int) {
   require is_valid(job, plan)
   claim 0 <= tools_at(plan.steps, station) <= 1
-
-  pigeonhole_in_range(
-    plan.steps.filter(step => step.print.station == station),
-    step => step.print.station,
-    station,
-    station + 1,
-  )
 }
 
 spec fn flash_revolution(step: Step) -> Int { (step.flash else step.print).revolution }
@@ -125,6 +104,7 @@ proof fn once_a_revolution(job: Job, plan: Plan, station: Int, revolution: Int) 
   claim flash_count_at(plan.steps, station)
     <= plan.revolutions - Int(not has_flash(plan.steps, revolution, station))
 
+  // No two flashes at one station are in the same revolution.
   spec here = plan.steps.filter(step => flashes_at(step, station))
   prove here.all_distinct(step => flash_revolution(step))
   pigeonhole_in_range(here, step => flash_revolution(step), 1, plan.revolutions + 1)
@@ -137,10 +117,8 @@ proof fn cooling_at(job: Job, plan: Plan, station: Int) {
 
   prove plan.steps[0].print.revolution <= plan.revolutions
 
-  one_tool_at(job, plan, station + 1)
   once_a_revolution(job, plan, station, 1)
   if plan.steps.first_where(step => step.print.station == station + 1) is some(step) {
-    prove not has_flash(plan.steps, step.print.revolution, station)
     once_a_revolution(job, plan, station, step.print.revolution)
   } else if plan.steps.first_where(step => flashes_at(step, station + 1)) is some(step) {
     prove not has_flash(plan.steps, flash_revolution(step), station)
@@ -155,8 +133,6 @@ proof fn cooling_at_last_station(job: Job, plan: Plan) {
     <= plan.revolutions - Int(not can_end_on_flash(job))
   claim 0 <= tools_at(plan.steps, 1) <= 1
 
-  prove plan.steps[0].print.revolution <= plan.revolutions
-
   one_tool_at(job, plan, 1)
   once_a_revolution(job, plan, job.stations, plan.revolutions)
   if plan.steps.find_where(
@@ -170,7 +146,6 @@ proof fn cooling_at_last_station(job: Job, plan: Plan) {
 
     pigeonhole_in_range(plan.steps, step => step.ink, 0, job.inks.size)
     prove every later in 0..job.inks.size { not must_follow(job, later, plan.steps[at].ink) }
-    prove can_end_on_flash(job)
   }
 }
 
@@ -189,7 +164,8 @@ proof fn totals_up_to(job: Job, plan: Plan, last: Int) {
   }
 }
 
-// Each station up to `last` flashes at most R - 1 times, and once more if the next one is empty.
+// Each dryer up to `last` flashes at most once less than there are revolutions, or once more than
+// that if the next station is empty.
 proof fn cooling_up_to(job: Job, plan: Plan, last: Int) {
   require is_valid(job, plan), 0 <= last < job.stations
 

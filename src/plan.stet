@@ -113,13 +113,11 @@ fn check_inks(job: Job, steps: [Step]) -> Bool {
 
   var is_printed = List.filled(job.inks.size, false)
   for at, step in steps {
-    invariant is_printed.size == job.inks.size
     invariant every ink in 0..job.inks.size {
       is_printed[ink] == any i in 0..at { steps[i].ink == ink }
     }
 
     invariant steps[..at].all_distinct(done => done.ink)
-    invariant flashes_as_required(job, steps[..at])
     invariant every j in 0..at {
       every earlier in job.inks[steps[j].ink].after {
         any i in 0..j { steps[i].ink == earlier }

@@ -23,6 +23,7 @@ pub fn best_plan(job: Job) -> Plan {
     every other: Plan { not is_valid(job, other) }
   }
 
+  // Any valid plan meets the count that `budget.cheapest` minimizes.
   prove every other: Plan {
     if is_valid(job, other) {
       budget.is_enough(
