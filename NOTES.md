@@ -21,3 +21,13 @@
 5. No plan that keeps these rules takes fewer revolutions.
 6. A job is only refused if no plan exists, and I'm told why.
 7. A mistake in my job file is pointed out, and never guessed at.
+
+## Other rules
+- If a job can't fit for several reasons, only the first is given: a circle in the ink order, then no
+  dryer, then too few stations. Likewise, only one mistake in a job file is reported at a time.
+- A job with no inks is a mistake in the file, and so is a second `stations` or `dryers` line, an ink
+  that's listed twice, or a control character in an ink's name. Repeating a flash or an order is
+  harmless.
+- A `#` only starts a comment at the beginning of a line, so an ink can be named `Blue #2`.
+- A job file is UTF-8, and may have a byte-order mark and Windows line endings.
+- The revolutions count the last flash too, and a partly used revolution counts as a whole one.
