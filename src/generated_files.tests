@@ -1,0 +1,110 @@
+// Writes job files from generated lines, and reads them back. What a file means is worked out from
+// those lines, and never from its text.
+import sim
+import ./job_file { Mistake, Problem, parse }
+
+// Some of these differ only slightly, and some look like the file's own syntax.
+table Name | text: Str {
+  red      | "red"
+  capital  | "Red"
+  longer   | "red 2"
+  numbered | "Blue #2"
+  hashed   | "#9"
+  keyed    | "flash: red"
+  accented | "café crème"
+}
+
+type Group = List<Name> where 1 <= it.size <= 3
+type Chain = List<Group> where 2 <= it.size <= 4
+type Line = inks(List<Name>) | flash(Group) | order(Chain) | comment(Name) | blank
+
+fn listed_names(lines: [Line]) -> List<Name> {
+  lines.flat_map(line => if line is :inks(names) { copy names } else { [] })
+}
+
+// The same lines, changed so that every name is listed exactly once.
+fn listing_each_once(take lines: List<Line>) -> List<Line> {
+  var seen = Set<Name>()
+  lines.insert(Sim.below(lines.size + 1), :inks(copy Name.all))
+  for edit line in lines {
+    if edit line is :inks(names) { names.retain(name => seen.add(name)) }
+  }
+
+  lines
+}
+
+fn padded(text: Str) -> Text {
+  spaces = ["", " ", "  \t", "\u{a0}"]
+  "{sim.one_of(spaces)}{text}{sim.one_of(spaces)}"
+}
+
+fn group_text(names: [Name]) -> Text { names.map(name => padded(name.text)).join(",") }
+
+fn Line.text(self) -> Text {
+  match self {
+    :inks(names) => "{padded("inks")}:{group_text(names)}"
+    :flash(names) => "{padded("flash")}:{group_text(names)}"
+    :order(chain) => "{padded("order")}:{chain.map(group => group_text(group)).join("<")}"
+    :comment(name) => padded("# flash: {name.text}")
+    :blank => padded("")
+  }
+}
+
+fn line_texts(lines: [Line], stations: Int, dryers: Int) -> List<Text> {
+  var texts = lines.map(line => line.text())
+  texts.insert(Sim.below(texts.size + 1), "stations:{padded("{stations}")}")
+  texts.insert(Sim.below(texts.size + 1), "dryers:{padded("{dryers}")}")
+  texts
+}
+
+fn file_text(texts: [Text]) -> Text {
+  ending = sim.one_of(["\n", "\r\n"])
+  "{sim.one_of(["", "\u{feff}"])}{texts.join(ending)}{sim.one_of(["", ending])}"
+}
+
+fn Line.puts_before(self, earlier: Name, later: Name) -> Bool {
+  :order(chain) = self else return false
+  any at in 1..chain.size { chain[at - 1].has(earlier) and chain[at].has(later) }
+}
+
+test "a job has just the inks, flashes and orders that its file gives" (
+  drawn: List<Line>,
+  more_stations: u32,
+  dryers: u32,
+) {
+  lines = listing_each_once(drawn)
+  names = listed_names(lines)
+  stations = 1 + Int(more_stations)
+
+  job = parse(file_text(line_texts(lines, stations, dryers)))
+  expect job.stations == stations and job.dryers == dryers and job.inks.size == names.size
+  for index, ink in job.inks {
+    name = names[index]
+    expect ink.name == name.text
+    expect ink.needs_flash == lines.any(line => line is :flash(group) and group.has(name))
+    for other, earlier in names {
+      expect ink.after.has(other) == lines.any(line => line.puts_before(earlier, name))
+    }
+  }
+}
+
+test "a mistake is reported with its line, whatever is around it" (drawn: List<Line>) {
+  cases: List<(Str, Problem)> = [
+    ("flash red", :no_colon),
+    ("Flash: red", :unknown_key("Flash")),
+    ("inks: gold, gold", :repeated_ink("gold")),
+    ("flash: red, RED", :unknown_ink("RED")),
+    ("flash: red < Red", :bad_name("red < Red")),
+    ("order: red < Red, red  2 < #9", :unknown_ink("red  2")),
+    ("order: red, < Red", :blank_name),
+    ("order: red < Red <", :blank_name),
+    ("order: red, Red", :order_without_sign),
+  ]
+  good = line_texts(listing_each_once(drawn), 8, 1)
+  for (bad, problem) in cases {
+    var texts = copy good
+    at = Sim.below(texts.size + 1)
+    texts.insert(at, bad)
+    expect parse(file_text(texts)) fails mistake and mistake == Mistake { line: at + 1, problem }
+  }
+}
