@@ -6,6 +6,7 @@ import ./job { DryerCount, Ink, Job, StationCount }
 pub data Mistake { line: Int?, problem: Problem }
 
 pub type Problem =
+  | stray_line_break
   | no_colon
   | unknown_key(Text)
   | repeated_key(Key)
@@ -48,6 +49,7 @@ fn read_entries(text: Str) -> List<Entry> {
   for index, untrimmed in text.trim_prefix("\u{feff}").lines() {
     line = index + 1
     content = unicode.trim(untrimmed)
+    if content.chars.any(is_line_break) { fail Mistake { line, problem: :stray_line_break } }
     if content.is_empty() or content.starts_with("#") { continue }
 
     (before, some(value)) = content.cut(':') else fail Mistake { line, problem: :no_colon }
@@ -58,6 +60,10 @@ fn read_entries(text: Str) -> List<Entry> {
 
   entries
 }
+
+// These don't end a line here, but an editor may show what follows one as a line of its own. It
+// mustn't vanish into a comment or an ink's name.
+fn is_line_break(c: Char) -> Bool { c is '\r' | '\u{85}' | '\u{2028}' | '\u{2029}' }
 
 fn Draft.apply(edit self, entry: Entry) {
   match entry.key {
@@ -122,6 +128,7 @@ fn read_names(list: Str) -> List<Str> {
 
 pub fn Problem.message(self) -> Text {
   match self {
+    :stray_line_break => "there's a line break inside this line: end each line with LF or CR LF"
     :no_colon => "expected a key, a colon and a value, as in \"stations: 8\""
     :unknown_key(name) => "\"{name}\" isn't a key: use stations, dryers, inks, flash or order"
     :repeated_key(key) => "there's already a \"{key.name}:\" line"

@@ -57,6 +57,13 @@ test "a mistake is reported with its line" {
   }
 }
 
+test "a line that an editor may show as two is refused, so that its second half isn't lost" {
+  split = each("\r", "\u{85}", "\u{2028}", "\u{2029}")
+  first_half = each("# A note.", "inks: b,")
+  expect mistake_in("{press}inks: a\n{first_half}{split}flash: a\n")
+    == Mistake { line: 4, problem: :stray_line_break }
+}
+
 test "a count has to be a whole number in range" {
   bad = each("", "-1", "2.5", "eight", "99999999999999999999")
   expect mistake_in("stations: {bad}") == Mistake { line: 1, problem: :bad_station_count }
@@ -71,6 +78,7 @@ test "stations, dryers and inks are required" {
 }
 
 test Problem.message {
+  :stray_line_break       => "there's a line break inside this line: end each line with LF or CR LF"
   :no_colon               => `expected a key, a colon and a value, as in "stations: 8"`
   :unknown_key("ink")     => `"ink" isn't a key: use stations, dryers, inks, flash or order`
   :repeated_key(:dryers)  => `there's already a "dryers:" line`
