@@ -25,6 +25,7 @@
 ## Other rules
 - If a job can't fit for several reasons, only the first is given: a circle in the ink order, then no
   dryer, then too few stations. Likewise, only one mistake in a job file is reported at a time.
+- If several flashed inks could be moved to the end to save a revolution, it's the last listed one.
 - A job with no inks is a mistake in the file, and so is a second `stations` or `dryers` line, an ink
   that's listed twice, or a control character in an ink's name. Repeating a flash or an order is
   harmless.

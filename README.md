@@ -57,9 +57,10 @@ line, and 3 if the output couldn't be written.
 | `flash: a, b` | Each of these is flashed before any other ink is printed, and even if it's last. |
 | `order: a < b, c < d` | a goes down before b and c, and both of those before d. |
 
-Lines may come in any order, and there may be several `inks`, `flash` and `order` lines. Blank lines
-and lines that start with `#` are skipped. An ink's name may have spaces, but no comma or `<`, and has
-to be spelled the same way each time, capitals included.
+Lines may come in any order, and there may be several `inks`, `flash` and `order` lines. Several
+`inks` lines make one list, from the top down. Blank lines and lines that start with `#` are skipped.
+An ink's name may have spaces, but no comma or `<`, and has to be spelled the same way each time,
+capitals included.
 
 ## How it chooses
 
@@ -67,7 +68,7 @@ There's no search: the fewest revolutions can be counted, as src/budget.stet exp
 with thousands of inks is planned at once. Among the plans that tie:
 
 1. Inks go down as they're listed, except that those which an ink has to follow are pulled ahead of
-   it. A flashed ink is moved to the end if that saves a revolution.
+   it, and go down by the same rule. A flashed ink is moved to the end if that saves a revolution.
 2. For that order, the plan uses the fewest dryers.
 3. Stations that aren't needed are left empty at the end of the ring.
 

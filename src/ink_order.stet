@@ -12,18 +12,62 @@ pub fn as_listed(job: Job) -> List<Size> {
     every plan: Plan { not is_valid(job, plan) }
   }
 
-  needs = graph.Graph.of(job.inks, (edges, ink) => {
-    for earlier in ink.after { edges.add(earlier) }
-  })
-
-  order = needs.reverse_toposort() catch cycle {
-    inks = cycle.nodes.map(ink => Size(ink))
-    if not is_loop(job, inks) { panic("the loop failed its check") }
+  order = from_last_to_first(job)
+  if order.size < job.inks.size {
+    inks = find_loop(job)
     prove every plan: Plan { not is_valid(job, plan) } by { loop_has_no_plan(job, inks, plan) }
     fail OrderLoop { inks }
   }
 
-  order.map(ink => Size(ink))
+  order.reversed()
+}
+
+// Takes the last listed ink that no remaining ink has to follow, again and again. If there's a
+// loop, it stops short.
+fn from_last_to_first(job: Job) -> List<Size> {
+  var followers = count_followers(job), free = Heap<Size>(), taken = List<Size>()
+  for ink, count in followers {
+    if count == 0 { free.push(ink, is_listed_later) }
+  }
+
+  while free.pop(is_listed_later) is some(ink) {
+    taken.push(ink)
+    for earlier in job.inks[ink].after {
+      followers[earlier] -= 1
+      if followers[earlier] == 0 { free.push(earlier, is_listed_later) }
+    }
+  }
+
+  taken
+}
+
+fn is_listed_later(a: Size, b: Size) -> Bool { a > b }
+
+// For each ink, the number of orders that put another after it.
+fn count_followers(job: Job) -> List<Int> {
+  var followers = List.filled(job.inks.size, 0)
+  for ink in job.inks {
+    for earlier in ink.after { followers[earlier] += 1 }
+  }
+
+  followers
+}
+
+// The edges are sorted so that the same loop is found however the job file's lines are arranged.
+fn find_loop(job: Job) -> List<Size> {
+  claim follow_each_other(job, result)
+
+  needs = graph.Graph.of(job.inks, (edges, ink) => {
+    for earlier in ink.after.sorted() { edges.add(earlier) }
+  })
+
+  _ = needs.reverse_toposort() catch cycle {
+    inks = cycle.nodes.map(ink => Size(ink))
+    if not is_loop(job, inks) { panic("the loop failed its check") }
+    return inks
+  }
+
+  panic("inks that can't be put in order have a loop")
 }
 
 // Whether an ink needs flashing and no ink has to follow it.

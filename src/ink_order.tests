@@ -1,4 +1,5 @@
 import ./job { Ink }
+import ./model
 
 fn wet(after: List<Size> = []) -> Ink { Ink { name: "wet", after } }
 fn flashed(after: List<Size> = []) -> Ink { Ink { name: "flashed", needs_flash: true, after } }
@@ -10,6 +11,36 @@ test "the listed order is kept if it's allowed" {
 
 test "an ink is pulled ahead of one that has to follow it" {
   expect as_listed(job_of([wet([2]), wet(), wet([3]), wet()])) == [3, 2, 0, 1]
+}
+
+test "inks that are pulled ahead stay as they're listed" {
+  expect as_listed(job_of([wet([2, 1]), wet(), wet()])) == [1, 2, 0]
+  expect as_listed(job_of([wet([2, 3]), wet(), wet(), wet([1])])) == [1, 2, 3, 0]
+}
+
+test "every set of orders among four inks gives the model's order, or a loop" {
+  for rules in 0..(1 << 12) {
+    job = job_of(List.filled_by(4, later => {
+      others = List.filled_by(4, ink => Size(ink)).filter(ink => ink != later)
+      var ink = wet()
+      for at, earlier in others {
+        if (rules & (1 << (3 * later + at))) != 0 { ink.after.push(earlier) }
+      }
+
+      ink
+    }))
+
+    if model.has_loop(job) {
+      expect as_listed(job) fails _
+    } else {
+      expect as_listed(job) == model.listed_order(job)
+    }
+  }
+}
+
+test "the loop that's named doesn't depend on how the orders were written" {
+  after: List<Size> = each([1, 2], [2, 1], [2, 1, 2])
+  expect as_listed(job_of([wet(after), wet([0]), wet([0])])) fails OrderLoop { inks: [0, 1] }
 }
 
 test "a loop names just the inks that are in it" {

@@ -72,3 +72,34 @@ fn can_print(job: Job, shirt: Shirt, ink: Size) -> Bool {
 }
 
 fn Shirt.has(self, ink: Size) -> Bool { (@printed & (1 << ink)) != 0 }
+
+// Whether one ink has to follow another, directly or through others.
+pub fn follows(job: Job, later: Size, earlier: Size) -> Bool {
+  var under = copy job.inks[later].after, at = 0
+  while at < under.size {
+    for ink in job.inks[under[at]].after { under.push_unique(ink) }
+    at += 1
+  }
+
+  under.has(earlier)
+}
+
+pub fn has_loop(job: Job) -> Bool {
+  any ink in 0..job.inks.size { follows(job, ink, ink) }
+}
+
+// README.md's rule for the order of the inks, in a job that has no loop.
+pub fn listed_order(job: Job) -> List<Size> {
+  var order = List<Size>()
+  for ink in 0..job.inks.size { put_down(job, ink, edit order) }
+  order
+}
+
+fn put_down(job: Job, ink: Size, edit order: List<Size>) {
+  if order.has(ink) { return }
+  for earlier in 0..job.inks.size {
+    if follows(job, ink, earlier) { put_down(job, earlier, edit order) }
+  }
+
+  order.push(ink)
+}
