@@ -1,6 +1,9 @@
-// Follows a printed sheet as an operator would, one stop at a time. It shares no code with the
-// planner's own check.
+// Reads what's printed as an operator would, and follows a sheet one stop at a time. It shares no
+// code with the planner's own check.
+import sim
+import ./job { Ink, Job }
 import ./job_file
+import ./model
 import ./planner
 import ./report
 
@@ -16,6 +19,24 @@ fn Request.job_text(self) -> Text {
 
   for (earlier, later) in @rules { text.add("order: ink{earlier} < ink{later}\n") }
   text
+}
+
+// The job for the model, which doesn't go through the job file.
+fn Request.job(self) -> Job {
+  var inks = @flashes.map(needs_flash => Ink { name: "", needs_flash })
+  for (earlier, later) in @rules { inks[later].after.push(earlier) }
+  Job { stations: @stations, dryers: @dryers, inks }
+}
+
+// The sheet, or the reason that there's none.
+fn Request.answer(self) -> Text {
+  parsed = job_file.parse(@job_text()) catch _ { panic("the job file has no mistake") }
+  found = planner.best_plan(parsed) catch refusal { return report.explanation(parsed, refusal) }
+  report.setup_sheet(parsed, found)
+}
+
+fn counted(count: Int, noun: Str) -> Text {
+  if count == 1 { "1 {noun}" } else { "{count} {noun}s" }
 }
 
 fn number(text: Str) -> Int { text.to_int() else panic("the sheet has a number here") }
@@ -35,11 +56,27 @@ fn read_section(section: Str, stations: Int) -> List<Text> {
   ring
 }
 
+// Each dryer works, and an empty station is either a cooling gap or at the end of the ring.
+fn expect_no_spare_station(ring: [Text], revolutions: [List<Text>]) {
+  for at, held in ring {
+    if held == "dryer" { expect revolutions.any(work => work[at] == "flash") }
+    if held == "empty" and ring[at..].any(later => later != "empty") {
+      expect at > 0
+      expect revolutions.any(work => work[at - 1] == "flash" and work[at + 1].starts_with("print"))
+    }
+  }
+}
+
 fn expect_sheet_works(request: Request, sheet: Str) {
   sections = sheet.split_text("\n\n").list()
   ring = read_section(sections[1], request.stations)
   expect not ring.has("") and ring.count(held => held == "dryer") <= request.dryers
-  expect sections[0].starts_with("{sections.size - 2} revolution")
+
+  screens = counted(ring.count(held => held.starts_with("screen: ")), "screen")
+  dryers = counted(ring.count(held => held == "dryer"), "dryer")
+  expect sections[0] == "{counted(sections.size - 2, "revolution")}, with {screens} and {dryers}"
+  for index, section in sections[2..] { expect section.starts_with("Revolution {index + 1} ") }
+  expect_no_spare_station(ring, sections[2..].map(section => read_section(section, ring.size)))
 
   var printed = List<Int>(), awaits_flash = false, is_hot = false
   for section in sections[2..] {
@@ -82,6 +119,120 @@ test "a shirt that follows the sheet is printed as the job file asks" (
     rules,
   }
 
-  job = job_file.parse(request.job_text())
-  expect_sheet_works(request, report.setup_sheet(job, planner.best_plan(job)))
+  expect_sheet_works(request, request.answer())
+}
+
+type Few = Int where 0 <= it <= 3
+
+fn printed_inks(sheet: Str) -> List<Size> {
+  sheet.lines().filter_map(line => line.cut_text("print ink").1).map(ink => Size(number(ink)))
+}
+
+// The same job, with rules that leave just this order.
+fn Request.in_order(self, order: [Size]) -> Request {
+  Request { ..self, rules: List.filled_by(order.size - 1, at => (order[at], order[at + 1])) }
+}
+
+fn Request.fewest_revolutions(self) -> Int? { model.fewest_revolutions(@job()) }
+
+fn expect_tie_breaks(request: Request) {
+  sheet = request.answer()
+  expect_sheet_works(request, sheet)
+  revolutions = sheet.count("Revolution ")
+  expect revolutions == request.fewest_revolutions()
+
+  var order = model.listed_order(request.job())
+  if request.in_order(order).fewest_revolutions() != revolutions {
+    finishers =
+      order.filter(ink => request.flashes[ink] and request.rules.all(rule => rule.0 != ink))
+    last = finishers.max() else panic("only a flash at the end can save a revolution")
+    order = order.filter(ink => ink != last) + [last]
+  }
+
+  expect printed_inks(sheet) == order
+  dryers = sheet.count("  dryer\n")
+  if dryers > 0 {
+    fewer = Request { ..request.in_order(order), dryers: dryers - 1 }
+    expect fewer.fewest_revolutions() != revolutions
+  }
+}
+
+test "ties are broken as README.md says, by a full search's count" (
+  inks: [(Bool, Few); 4],
+  pairs: List<(Few, Few)>,
+  more_stations: Few,
+  more_dryers: Few,
+) {
+  set_time_limit(120s)
+  expect_tie_breaks(Request {
+    stations: 5 + more_stations,
+    dryers: 1 + more_dryers,
+    flashes: inks.map(ink => ink.0),
+    rules: pairs.filter(((a, b)) => inks[a].1 < inks[b].1).map(((a, b)) => (Int(a), Int(b))),
+  })
+}
+
+test "ties are broken as README.md says, for every choice of flashes among three inks" {
+  flashes: List<Bool> = [each(false, true), each(false, true), each(false, true)]
+  rules: List<(Int, Int)> = each([], [(1, 2)], [(2, 0)])
+  expect_tie_breaks(Request { stations: each(4..10), dryers: 3, flashes, rules })
+}
+
+// Any job, which may have a loop, no dryer or too few stations.
+data Drawn { first: Bool, others: List<Bool>, pairs: List<(u8, u8)>, room: Few, dryers: Few }
+
+fn Drawn.request(self) -> Request {
+  flashes = [@first] + @others
+  Request {
+    stations: max(1, flashes.size - 1 + @room),
+    dryers: @dryers,
+    flashes,
+    rules: @pairs.map(((a, b)) => (Int(a) % flashes.size, Int(b) % flashes.size)),
+  }
+}
+
+fn expect_true_circle(request: Request, reason: Str) {
+  circle = reason.strip_prefix("its ink order goes in a circle: ") else panic("it's not a circle")
+  inks = circle.split('<').map(name => number(name.trim().trim_prefix("ink")))
+  expect inks.size >= 2 and inks.first() == inks.last() and Set.of(inks).size == inks.size - 1
+  for at in 1..inks.size { expect request.rules.has((inks[at - 1], inks[at])) }
+}
+
+fn expect_right_answer(request: Request) {
+  answer = request.answer()
+  flashed = List.filled_by(request.flashes.size, ink => ink).filter(ink => request.flashes[ink])
+  screens = counted(request.flashes.size, "screen")
+  needed = request.flashes.size + min(flashed.size, 1)
+  if model.has_loop(request.job()) {
+    expect_true_circle(request, answer)
+  } else if not flashed.is_empty() and request.dryers == 0 {
+    expect answer == "there's no dryer to flash {flashed.map(ink => "ink{ink}").join(", ")}"
+  } else if request.stations < needed {
+    tools = if flashed.is_empty() { screens } else { "{screens} and a dryer" }
+    expect answer == "it needs {needed} stations, for {tools}, and the press has {request.stations}"
+    larger = Request { ..request, stations: needed }
+    expect_sheet_works(larger, larger.answer())
+  } else {
+    expect_sheet_works(request, answer)
+  }
+}
+
+// Most drawn rules have a loop, so the job is tried with only some of them too.
+test "a refusal gives the first reason that's true of the job" (drawn: Drawn) {
+  request = drawn.request()
+  expect_right_answer(request)
+  expect_right_answer(Request { ..request, rules: request.rules.filter(((a, b)) => a != b) })
+  expect_right_answer(Request { ..request, rules: request.rules.filter(((a, b)) => a > b) })
+}
+
+test "moving and repeating order lines doesn't change the answer" (drawn: Drawn) {
+  whole = drawn.request()
+  for rules in [whole.rules.filter(((a, b)) => a != b), whole.rules.filter(((a, b)) => a > b)] {
+    var moved = List<(Int, Int)>()
+    for rule in rules {
+      for _ in 0..sim.one_of([1, 2]) { moved.insert(Sim.below(moved.size + 1), rule) }
+    }
+
+    expect Request { ..whole, rules: moved }.answer() == Request { ..whole, rules }.answer()
+  }
 }
