@@ -101,7 +101,7 @@ pub spec fn has_one_layout(job: Job, plan: Plan) -> Bool {
 }
 
 pub fn passes_check(job: Job, plan: Plan) -> Bool {
-  claim if result { is_valid(job, plan) }
+  claim result == is_valid(job, plan)
 
   check_inks(job, plan.steps) and check_stops(job, plan) and check_layout(job, plan)
 }
@@ -110,6 +110,19 @@ fn check_inks(job: Job, steps: [Step]) -> Bool {
   claim if result { prints_each_ink_once(job, steps) }
   claim if result { keeps_ink_order(job, steps) }
   claim if result { flashes_as_required(job, steps) }
+  claim if prints_each_ink_once(job, steps)
+      and keeps_ink_order(job, steps)
+      and flashes_as_required(job, steps) {
+    result
+  }
+
+  prove if prints_each_ink_once(job, steps) {
+    every ink in 0..job.inks.size {
+      any step in steps { step.ink == ink }
+    }
+  } by {
+    pigeonhole_in_range(steps, step => step.ink, 0, job.inks.size)
+  }
 
   var is_printed = List.filled(job.inks.size, false)
   for at, step in steps {
@@ -137,6 +150,11 @@ fn check_stops(job: Job, plan: Plan) -> Bool {
   claim if result { stays_on_press(job, plan) }
   claim if result { moves_forward(plan.steps) }
   claim if result { cools_after_flashes(job, plan.steps) }
+  claim if stays_on_press(job, plan)
+      and moves_forward(plan.steps)
+      and cools_after_flashes(job, plan.steps) {
+    result
+  }
 
   for at, step in plan.steps {
     if not step.print.is_within(job, plan) { return false }
@@ -167,11 +185,15 @@ fn Step.is_ready_by(self, stop: Stop, job: Job) -> Bool {
 }
 
 fn check_layout(job: Job, plan: Plan) -> Bool {
-  claim if result { has_one_layout(job, plan) }
+  claim result == has_one_layout(job, plan)
 
   dryers = Set.of(plan.dryer_stations)
   var screens = Set<Int>()
-  for step in plan.steps {
+  for at, step in plan.steps {
+    invariant every station: Int {
+      screens.has(station) == any i in 0..at { plan.steps[i].print.station == station }
+    }
+
     if screens.has(step.print.station) or dryers.has(step.print.station) { return false }
     if step.flash is some(flash) and not dryers.has(flash.station) { return false }
     screens.add(step.print.station)
