@@ -10,11 +10,14 @@ import ./budget { Budget }
 import ./job { Job }
 import ./plan { Plan, Step, Stop }
 
-// `pass` is the number of times that the shirt has passed a dryer before it reaches these inks.
-type Run { inks: List<Size>, pass: Size }
+// The part of a shirt's trip that goes through one bay.
+type Leg { revolution: Int, bay: Size }
 
-// These are indexes of runs.
-type Bay { lead: Size? = none, others: List<Size> = [] }
+// Where an ink is printed. `offset` counts the screens before it, among its bay's lead or others.
+type Place { leg: Leg, is_lead: Bool, offset: Size }
+
+// The number of screens in the bay's lead, and in its other runs.
+type Bay { lead: Size = 0, others: Size = 0 }
 
 type Ring { dryers: Size, ends_on_flash: Bool }
 
@@ -22,103 +25,89 @@ type Ring { dryers: Size, ends_on_flash: Bool }
 // have too few runs to lead the bays.
 pub fn arrange(job: Job, order: [Size], budget: Budget) -> Plan {
   ring = Ring { dryers: budget.dryers, ends_on_flash: job.ends_on_flash(order) }
-  var runs = split_into_runs(job, order)
-  bays = assign_bays(edit runs, ring, budget.idle_passes)
-  (first_stations, dryer_stations) = number_stations(bays, runs)
+  flashes = order.map(ink => job.inks[ink].needs_flash)
+  (places, bays) = assign_bays(flashes, ring, budget.idle_passes)
+  dryer_stations = number_dryers(bays, ring.dryers)
 
   var steps = List<Step>()
-  for index, run in runs {
-    for offset, ink in run.inks {
-      print = Stop {
-        revolution: ring.print_revolution(run.pass),
-        station: first_stations[index] + offset,
-      }
-
-      var step = Step { ink, print }
-      if job.inks[ink].needs_flash {
-        step.flash = Stop {
-          revolution: run.pass / ring.dryers + 1,
-          station: dryer_stations[run.pass % ring.dryers],
-        }
-      }
-
-      steps.push(step)
-    }
+  for at, place in places {
+    steps.push(Step {
+      ink: order[at],
+      print: place.print_stop(bays, dryer_stations),
+      flash: if flashes[at] { place.leg.flash_stop(dryer_stations) } else { none },
+    })
   }
 
   Plan { revolutions: budget.revolutions, dryer_stations, steps }
 }
 
-fn split_into_runs(job: Job, order: [Size]) -> List<Run> {
-  var runs = List<Run>(), start = 0
-  for at, ink in order {
-    if job.inks[ink].needs_flash or at == order.size - 1 {
-      runs.push(Run { inks: copy order[start..at + 1], pass: 0 })
-      start = at + 1
+// Gives each ink its place, from whether each is flashed. Until the idle passes are spent, a run
+// skips a dryer whenever that makes it the lead of a bay that has none.
+fn assign_bays(flashes: [Bool], ring: Ring, idle_passes: Size) -> (List<Place>, List<Bay>) {
+  var bays = List.filled(ring.last_bay() + 1, Bay {}), idle_passes_left = idle_passes
+  var places: List<Place> = [Place { leg: Leg { revolution: 1, bay: 0 }, is_lead: true, offset: 0 }]
+  bays[0].lead = 1
+  for at in 1..flashes.size {
+    var leg = places[at - 1].leg, is_lead = places[at - 1].is_lead
+    if flashes[at - 1] {
+      leg = ring.next(leg)
+      is_lead = idle_passes_left > 0 and bays[ring.next(leg).bay].lead == 0
+      if is_lead {
+        idle_passes_left -= 1
+        leg = ring.next(leg)
+      }
     }
+
+    edit bay = bays[leg.bay]
+    places.push(Place { leg, is_lead, offset: if is_lead { bay.lead } else { bay.others } })
+    if is_lead { bay.lead += 1 } else { bay.others += 1 }
   }
 
-  runs
-}
-
-// Gives each run its pass and its bay. Until the idle passes are spent, a run skips a dryer
-// whenever that makes it the lead of a bay that has none.
-fn assign_bays(edit runs: List<Run>, ring: Ring, idle_passes: Size) -> List<Bay> {
-  var bays = List.filled(ring.dryers + 1, Bay {}), idle_passes_left = idle_passes
-  bays[0].lead = 0
-  for index in 1..runs.size {
-    var pass = runs[index - 1].pass + 1
-    if idle_passes_left > 0 and bays[ring.bay(pass + 1)].lead is none {
-      idle_passes_left -= 1
-      pass += 1
-      bays[ring.bay(pass)].lead = index
-    } else {
-      bays[ring.bay(pass)].others.push(index)
-    }
-
-    runs[index].pass = pass
-  }
-
-  bays
-}
-
-// Returns the station of each run's first screen, and the station of each dryer.
-fn number_stations(bays: [Bay], runs: [Run]) -> (List<Int>, List<Int>) {
-  var first_stations = List.filled(runs.size, 0), dryer_stations = List<Int>(), station = 1
-  for number, bay in bays {
-    if number > 0 {
-      dryer_stations.push(station)
-      station += 1
-    }
-
-    if bay.lead is some(lead) {
-      first_stations[lead] = station
-      station += runs[lead].inks.size
-    } else if not bay.others.is_empty() {
-      station += 1  // The cooling gap.
-    }
-
-    for run in bay.others {
-      first_stations[run] = station
-      station += runs[run].inks.size
-    }
-  }
-
-  (first_stations, dryer_stations)
+  (places, bays)
 }
 
 // Between the last dryer and the first, a run could stand at either end of the station numbers. If
 // the job ends on a flash, it goes in bay 0, where the first run's idle screens cool the shirt. If
 // not, it goes in the last bay, so that the job's last inks don't start another revolution.
-fn Ring.is_in_last_bay(self, pass: Size) -> Bool {
-  pass > 0 and pass % @dryers == 0 and not @ends_on_flash
+fn Ring.last_bay(self) -> Size {
+  if @ends_on_flash { @dryers - 1 } else { @dryers }
 }
 
-fn Ring.bay(self, pass: Size) -> Size {
-  if @is_in_last_bay(pass) { @dryers } else { pass % @dryers }
+// The leg that's one dryer further on.
+fn Ring.next(self, leg: Leg) -> Leg {
+  if leg.bay < @last_bay() { return Leg { ..leg, bay: leg.bay + 1 } }
+  Leg { revolution: leg.revolution + 1, bay: if @ends_on_flash { 0 } else { 1 } }
 }
 
-fn Ring.print_revolution(self, pass: Size) -> Int {
-  if pass == 0 { return 1 }  // A job with no dryers has only this pass.
-  if @is_in_last_bay(pass) { pass / @dryers } else { pass / @dryers + 1 }
+// Returns the station of each dryer.
+fn number_dryers(bays: [Bay], dryers: Size) -> List<Int> {
+  var dryer_stations = List<Int>(), station = 0
+  for number in 0..dryers {
+    station += bays[number].width() + 1
+    dryer_stations.push(station)
+  }
+
+  dryer_stations
+}
+
+// The stations that come before the bay's other runs: its lead, or else a cooling gap.
+fn Bay.front(self) -> Int { max(@lead, 1) }
+
+fn Bay.width(self) -> Int {
+  if @others == 0 { @lead } else { @front() + @others }
+}
+
+fn Place.print_stop(self, bays: [Bay], dryer_stations: [Int]) -> Stop {
+  first = if @leg.bay == 0 { 1 } else { dryer_stations[@leg.bay - 1] + 1 }
+  behind = if @is_lead { @offset } else { bays[@leg.bay].front() + @offset }
+  Stop { revolution: @leg.revolution, station: first + behind }
+}
+
+// The next dryer that the shirt meets.
+fn Leg.flash_stop(self, dryer_stations: [Int]) -> Stop {
+  if @bay < dryer_stations.size {
+    Stop { revolution: @revolution, station: dryer_stations[@bay] }
+  } else {
+    Stop { revolution: @revolution + 1, station: dryer_stations[0] }
+  }
 }
