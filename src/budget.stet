@@ -24,6 +24,21 @@ pub spec fn is_enough(job: Job, ends_on_flash: Bool, revolutions: Int, dryers: I
     and flashes + idle_passes <= revolutions * dryers
 }
 
+// Whether this budget is enough, and none has fewer revolutions, or as many and fewer dryers.
+pub spec fn is_cheapest(job: Job, ends_on_flash: Bool, budget: Budget) -> Bool {
+  empty_stations = job.stations - job.inks.size - budget.dryers
+  is_enough(job, ends_on_flash, budget.revolutions, budget.dryers)
+    and budget.idle_passes == max(0, budget.dryers - empty_stations - Int(ends_on_flash))
+    and every revolutions: Int {
+      every dryers: Int {
+        if is_enough(job, ends_on_flash, revolutions, dryers) {
+          budget.revolutions < revolutions
+            or (budget.revolutions == revolutions and budget.dryers <= dryers)
+        }
+      }
+    }
+}
+
 // The budget with the fewest revolutions, and then the fewest dryers. It's none if the press has no
 // room for the screens and, where one is needed, a dryer.
 pub fn cheapest(job: Job, ends_on_flash: Bool) -> Budget? {
@@ -35,6 +50,16 @@ pub fn cheapest(job: Job, ends_on_flash: Bool) -> Budget? {
     }
   }
 
+  claim if result is some(budget) { is_cheapest(job, ends_on_flash, budget) }
+  claim (result is not none)
+    == if job.flash_count() == 0 {
+      job.inks.size <= job.stations
+    } else {
+      job.inks.size < job.stations and job.dryers > 0
+    }
+
+  claim never panics
+
   free_stations = job.stations - job.inks.size
   flashes = job.flash_count()
   if free_stations < 0 { return none }
@@ -45,9 +70,18 @@ pub fn cheapest(job: Job, ends_on_flash: Bool) -> Budget? {
     invariant every enough: Int {
       every fewer in 1..dryers {
         if is_enough(job, ends_on_flash, enough, fewer) {
-          best is some(budget) and budget.revolutions <= enough
+          best is some(budget)
+            and (budget.revolutions < enough
+              or (budget.revolutions == enough and budget.dryers <= fewer))
         }
       }
+    }
+
+    invariant (best is not none) == (dryers > 1)
+    invariant if best is some(budget) {
+      budget.dryers < dryers
+        and is_enough(job, ends_on_flash, budget.revolutions, budget.dryers)
+        and budget.idle_passes == max(0, 2 * budget.dryers - free_stations - Int(ends_on_flash))
     }
 
     idle_passes = idle_passes_for(dryers, free_stations - dryers, ends_on_flash)
