@@ -3,11 +3,36 @@ import graph
 import ./job { Job }
 import ./plan { Plan, is_valid, must_follow }
 
+part ink_order_proof
+
 // Each of these inks has to go down after the next, and the last one after the first.
 pub data OrderLoop { inks: List<Size> }
 
+// Whether this has each ink once, after those that have to go before it.
+pub spec fn is_print_order(job: Job, order: [Size]) -> Bool {
+  order.size == job.inks.size
+    and (every ink in order { ink < job.inks.size })
+    and order.all_distinct(ink => ink)
+    and every i in 0..order.size {
+      every j in 0..order.size {
+        if must_follow(job, order[j], order[i]) { i < j }
+      }
+    }
+}
+
+// An ink is only ahead of one that's listed above it if that one, or an ink between them, has to
+// follow it.
+pub spec fn is_as_listed(job: Job, order: [Size]) -> Bool {
+  every j in 0..order.size {
+    every i in 0..j {
+      order[i] < order[j] or any k in i + 1..j + 1 { must_follow(job, order[k], order[i]) }
+    }
+  }
+}
+
 // The inks as they're listed, except that those which an ink has to follow are pulled ahead of it.
 pub fn as_listed(job: Job) -> List<Size> {
+  claim if succeeds { is_print_order(job, result) and is_as_listed(job, result) }
   claim if fails {
     every plan: Plan { not is_valid(job, plan) }
   }
@@ -19,23 +44,74 @@ pub fn as_listed(job: Job) -> List<Size> {
     fail OrderLoop { inks }
   }
 
+  proof reversal_is_listed_order(job, order)
   order.reversed()
 }
 
 // Takes the last listed ink that no remaining ink has to follow, again and again. If there's a
 // loop, it stops short.
 fn from_last_to_first(job: Job) -> List<Size> {
+  claim takes_last_free(job, result)
+  claim every ink in 0..job.inks.size { not is_free(job, result, ink) }
+
   var followers = count_followers(job), free = Heap<Size>(), taken = List<Size>()
   for ink, count in followers {
+    invariant is_heap(free.items(), is_listed_later)
+    invariant every other: Size {
+      free.items().count_of(other) == Int(other < ink and followers[other] == 0)
+    }
+
     if count == 0 { free.push(ink, is_listed_later) }
   }
 
   while free.pop(is_listed_later) is some(ink) {
+    invariant is_heap(free.items(), is_listed_later)
+    invariant takes_last_free(job, taken)
+    invariant every other in 0..job.inks.size {
+      followers[other] == followers_left(job, taken, other)
+    }
+
+    invariant every other: Size {
+      free.items().count_of(other)
+        == Int(other < job.inks.size and followers[other] == 0 and not taken.has(other))
+    }
+
+    spec before = taken
+    prove every other in 0..job.inks.size {
+      (followers[other] == 0) == is_uncovered(job, taken, other)
+    } by {
+      none_left(job, taken, other)
+    }
+
+    prove is_last_free(job, taken, ink)
+    proof one_more_taken(job, taken, ink)
     taken.push(ink)
-    for earlier in job.inks[ink].after {
+    prove every other in 0..job.inks.size {
+      followers[other] == followers_left(job, taken, other) + job.inks[ink].after.count_of(other)
+    } by {
+      one_fewer_left(job, before, ink, other)
+    }
+
+    prove every other in job.inks[ink].after { not taken.has(other) }
+    for at, earlier in job.inks[ink].after {
+      invariant is_heap(free.items(), is_listed_later)
+      invariant every other in 0..job.inks.size {
+        followers[other]
+          == followers_left(job, taken, other) + job.inks[ink].after[at..].count_of(other)
+      }
+
+      invariant every other: Size {
+        free.items().count_of(other)
+          == Int(other < job.inks.size and followers[other] == 0 and not taken.has(other))
+      }
+
       followers[earlier] -= 1
       if followers[earlier] == 0 { free.push(earlier, is_listed_later) }
     }
+  }
+
+  prove every ink in 0..job.inks.size { not is_free(job, taken, ink) } by {
+    none_left(job, taken, ink)
   }
 
   taken
@@ -45,9 +121,22 @@ fn is_listed_later(a: Size, b: Size) -> Bool { a > b }
 
 // For each ink, the number of orders that put another after it.
 fn count_followers(job: Job) -> List<Int> {
+  claim result.size == job.inks.size
+  claim every ink in 0..job.inks.size { result[ink] == followers_left(job, [], ink) }
+
   var followers = List.filled(job.inks.size, 0)
-  for ink in job.inks {
-    for earlier in ink.after { followers[earlier] += 1 }
+  for later, ink in job.inks {
+    invariant every other in 0..job.inks.size {
+      followers[other] == followers_below(job, [], other, later)
+    }
+
+    for at, earlier in ink.after {
+      invariant every other in 0..job.inks.size {
+        followers[other] == followers_below(job, [], other, later) + ink.after[..at].count_of(other)
+      }
+
+      followers[earlier] += 1
+    }
   }
 
   followers

@@ -1,0 +1,73 @@
+// Proves that the inks are put in order. None of this runs.
+part of ink_order
+
+// Whether every ink that has to follow this one is taken.
+spec fn is_uncovered(job: Job, taken: [Size], ink: Int) -> Bool {
+  every later in 0..job.inks.size {
+    if must_follow(job, later, ink) { taken.has(later) }
+  }
+}
+
+spec fn is_free(job: Job, taken: [Size], ink: Size) -> Bool {
+  ink < job.inks.size and not taken.has(ink) and is_uncovered(job, taken, ink)
+}
+
+spec fn is_last_free(job: Job, taken: [Size], ink: Size) -> Bool {
+  is_free(job, taken, ink)
+    and every other in ink + 1..job.inks.size { not is_free(job, taken, other) }
+}
+
+spec fn takes_last_free(job: Job, taken: [Size]) -> Bool {
+  every at in 0..taken.size { is_last_free(job, taken[..at], taken[at]) }
+}
+
+// The number of orders that put an ink after this one, among the first `end` that aren't taken.
+spec fn followers_below(job: Job, taken: [Size], ink: Size, end: Int) -> Int {
+  require 0 <= end <= job.inks.size
+  claim result >= 0
+
+  if end == 0 { return 0 }
+  own = if taken.has(end - 1) { 0 } else { job.inks[end - 1].after.count_of(ink) }
+  followers_below(job, taken, ink, end - 1) + own
+}
+
+spec fn followers_left(job: Job, taken: [Size], ink: Size) -> Int {
+  followers_below(job, taken, ink, job.inks.size)
+}
+
+proof fn none_left(job: Job, taken: [Size], ink: Size) {
+  claim (followers_left(job, taken, ink) == 0) == is_uncovered(job, taken, ink)
+
+  prove every end in 0..job.inks.size + 1 {
+    (followers_below(job, taken, ink, end) == 0) == every later in 0..end {
+      if must_follow(job, later, ink) { taken.has(later) }
+    }
+  }
+}
+
+proof fn one_fewer_left(job: Job, taken: [Size], later: Size, ink: Size) {
+  require later < job.inks.size, not taken.has(later)
+  claim followers_left(job, taken, ink)
+    == followers_left(job, taken + [later], ink) + job.inks[later].after.count_of(ink)
+
+  prove every end in 0..job.inks.size + 1 {
+    followers_below(job, taken, ink, end)
+      == followers_below(job, taken + [later], ink, end)
+        + if later < end { job.inks[later].after.count_of(ink) } else { 0 }
+  }
+}
+
+proof fn one_more_taken(job: Job, taken: [Size], ink: Size) {
+  require takes_last_free(job, taken), is_last_free(job, taken, ink)
+  claim takes_last_free(job, taken + [ink])
+}
+
+proof fn reversal_is_listed_order(job: Job, taken: [Size]) {
+  require takes_last_free(job, taken), taken.size >= job.inks.size
+  claim is_print_order(job, taken.reversed())
+  claim is_as_listed(job, taken.reversed())
+
+  prove taken.all_distinct(ink => ink)
+
+  pigeonhole_in_range(taken, ink => ink, 0, job.inks.size)
+}
