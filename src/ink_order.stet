@@ -159,18 +159,22 @@ fn find_loop(job: Job) -> List<Size> {
   panic("inks that can't be put in order have a loop")
 }
 
-// Whether an ink needs flashing and no ink has to follow it.
+// Whether this ink needs flashing and no ink has to follow it.
+pub spec fn is_flashed_finisher(job: Job, last: Int) -> Bool {
+  0 <= last < job.inks.size
+    and job.inks[last].needs_flash
+    and every later in 0..job.inks.size { not must_follow(job, later, last) }
+}
+
 pub spec fn can_end_on_flash(job: Job) -> Bool {
-  any last in 0..job.inks.size {
-    job.inks[last].needs_flash
-      and every later in 0..job.inks.size { not must_follow(job, later, last) }
-  }
+  any last in 0..job.inks.size { is_flashed_finisher(job, last) }
 }
 
 // The last listed ink that needs flashing and that no ink has to follow. A job that ends with such
 // an ink doesn't have to cool after its last flash.
 pub fn flashed_finisher(job: Job) -> Size? {
   claim (result is not none) == can_end_on_flash(job)
+  claim if result is some(last) { is_flashed_finisher(job, last) }
 
   covered = Set.of(job.inks.flat_map(ink => ink.after))
   for index, ink in reverse job.inks {
@@ -178,6 +182,20 @@ pub fn flashed_finisher(job: Job) -> Size? {
   }
 
   none
+}
+
+// The same order, but with `last` moved to the end.
+pub fn ending_with(job: Job, order: [Size], last: Size) -> List<Size> {
+  proved require is_print_order(job, order) and is_flashed_finisher(job, last)
+  claim is_print_order(job, result) and result.last() == last
+  claim never panics
+
+  proof pigeonhole_in_range(order, ink => ink, 0, job.inks.size)
+  at = order.find(last) else panic("every ink is in the order")
+  var moved = copy order
+  moved.remove(at)
+  moved.push(last)
+  moved
 }
 
 // Whether each of these inks has to follow another of them.

@@ -6,9 +6,15 @@
 //
 // The first station of a bay can't print right after a flash. So it's either empty, or it belongs
 // to the bay's lead: a run that the shirt reaches when the dryer before it is idle.
-import ./budget { Budget }
+import ./budget { Budget, is_cheapest, is_enough }
+import ./ink_order { is_print_order }
 import ./job { Job }
-import ./plan { Plan, Step, Stop }
+import ./plan {
+  Plan, Step, Stop, is_valid, is_before, is_right_after, is_on_trip, moves_forward,
+  cools_after_flashes, stays_on_press, has_one_layout,
+}
+
+part layout_proof
 
 // The part of a shirt's trip that goes through one bay.
 type Leg { revolution: Int, bay: Size }
@@ -24,13 +30,28 @@ type Ring { dryers: Size, ends_on_flash: Bool }
 // `budget` has to be the cheapest one for this order. With more dryers than it needs, a job may
 // have too few runs to lead the bays.
 pub fn arrange(job: Job, order: [Size], budget: Budget) -> Plan {
+  proved require is_print_order(job, order)
+  proved require is_cheapest(job, job.ends_on_flash(order), budget)
+  claim is_valid(job, result)
+  claim result.revolutions == budget.revolutions and result.dryer_stations.size == budget.dryers
+  claim result.steps.map(step => step.ink) == order
+  claim never panics
+
   ring = Ring { dryers: budget.dryers, ends_on_flash: job.ends_on_flash(order) }
   flashes = order.map(ink => job.inks[ink].needs_flash)
+  proof flashes_are_counted(job, order, job.inks.size)
+  prove flashes_before(flashes, flashes.size) == job.flash_count()
+  proof cheapest_can_be_spent(job, flashes, ring, budget)
   (places, bays) = assign_bays(flashes, ring, budget.idle_passes)
   dryer_stations = number_dryers(bays, ring.dryers)
 
   var steps = List<Step>()
   for at, place in places {
+    invariant steps.size == at
+    invariant every i in 0..at {
+      steps[i].ink == order[i] and is_at(steps[i], places[i], flashes[i], bays, dryer_stations)
+    }
+
     steps.push(Step {
       ink: order[at],
       print: place.print_stop(bays, dryer_stations),
@@ -38,16 +59,38 @@ pub fn arrange(job: Job, order: [Size], budget: Budget) -> Plan {
     })
   }
 
-  Plan { revolutions: budget.revolutions, dryer_stations, steps }
+  found = Plan { revolutions: budget.revolutions, dryer_stations, steps }
+  proof layout_keeps_rules(job, found, flashes, ring, places, bays)
+  found
 }
 
 // Gives each ink its place, from whether each is flashed. Until the idle passes are spent, a run
 // skips a dryer whenever that makes it the lead of a bay that has none.
 fn assign_bays(flashes: [Bool], ring: Ring, idle_passes: Size) -> (List<Place>, List<Bay>) {
+  proved require can_spend(flashes, ring, idle_passes)
+  claim result.0.size == flashes.size and are_seated(ring, result.0, result.1)
+  claim are_in_turn(flashes, ring, result.0)
+  claim passes_before(ring, result.0[flashes.size - 1].leg)
+    == flashes_before(flashes, flashes.size - 1) + idle_passes
+  claim room_for(result.1) == flashes.size + last_bay_of(ring) - idle_passes
+  claim never panics
+
   var bays = List.filled(ring.last_bay() + 1, Bay {}), idle_passes_left = idle_passes
   var places: List<Place> = [Place { leg: Leg { revolution: 1, bay: 0 }, is_lead: true, offset: 0 }]
   bays[0].lead = 1
   for at in 1..flashes.size {
+    spec skips = idle_passes - idle_passes_left
+
+    invariant places.size == at and 0 <= skips <= idle_passes
+    invariant are_seated(ring, places, bays)
+    invariant are_in_turn(flashes, ring, places)
+    invariant bays[0].lead > 0
+    invariant places[at - 1].leg.revolution <= 2 * at
+    invariant every bay in bays { bay.lead <= at and bay.others <= at }
+    invariant passes_before(ring, places[at - 1].leg) == flashes_before(flashes, at - 1) + skips
+    invariant room_for(bays) == at + last_bay_of(ring) - skips
+    invariant if idle_passes_left > 0 { is_skipping(ring, bays, places[at - 1].leg, skips) }
+
     var leg = places[at - 1].leg, is_lead = places[at - 1].is_lead
     if flashes[at - 1] {
       leg = ring.next(leg)
@@ -81,8 +124,16 @@ fn Ring.next(self, leg: Leg) -> Leg {
 
 // Returns the station of each dryer.
 fn number_dryers(bays: [Bay], dryers: Size) -> List<Int> {
+  proved require dryers <= bays.size and room_for(bays) <= 1 << 58
+  claim result.size == dryers and are_numbered(bays, result)
+  claim never panics
+
   var dryer_stations = List<Int>(), station = 0
   for number in 0..dryers {
+    invariant dryer_stations.size == number and are_numbered(bays, dryer_stations)
+    invariant station == first_station(bays, number) - 1
+
+    proof bays_in_turn(bays, number + 1, bays.size)
     station += bays[number].width() + 1
     dryer_stations.push(station)
   }

@@ -49,8 +49,7 @@ pub fn best_plan(job: Job) -> Plan {
   var chosen = budget.cheapest(job, job.ends_on_flash(order))
     else panic("whether a job fits doesn't depend on its order")
   if finisher is some(last) and best.revolutions < chosen.revolutions {
-    order.retain(ink => ink != last)
-    order.push(last)
+    order = ink_order.ending_with(job, order, last)
     chosen = best
   }
 
