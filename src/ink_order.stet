@@ -1,5 +1,4 @@
 // Chooses the order in which the inks go down.
-import graph
 import ./job { Job }
 import ./plan { Plan, is_valid, must_follow }
 
@@ -7,6 +6,13 @@ part ink_order_proof
 
 // Each of these inks has to go down after the next, and the last one after the first.
 pub data OrderLoop { inks: List<Size> }
+
+// Whether each of these inks has to follow the next, and the last one the first.
+pub spec fn is_circle(job: Job, inks: [Size]) -> Bool {
+  inks.size > 0
+    and must_follow(job, inks[inks.size - 1], inks[0])
+    and every at in 1..inks.size { must_follow(job, inks[at - 1], inks[at]) }
+}
 
 // Whether this has each ink once, after those that have to go before it.
 pub spec fn is_print_order(job: Job, order: [Size]) -> Bool {
@@ -37,11 +43,12 @@ pub fn as_listed(job: Job) -> List<Size> {
     every plan: Plan { not is_valid(job, plan) }
   }
 
+  claim if fails OrderLoop { inks } { is_circle(job, inks) }
+
   order = from_last_to_first(job)
   if order.size < job.inks.size {
-    inks = find_loop(job)
-    prove every plan: Plan { not is_valid(job, plan) } by { loop_has_no_plan(job, inks, plan) }
-    fail OrderLoop { inks }
+    prove every plan: Plan { not is_valid(job, plan) } by { stuck_has_no_plan(job, order, plan) }
+    fail OrderLoop { inks: find_loop(job, order) }
   }
 
   proof reversal_is_listed_order(job, order)
@@ -142,21 +149,47 @@ fn count_followers(job: Job) -> List<Int> {
   followers
 }
 
-// The edges are sorted so that the same loop is found however the job file's lines are arranged.
-fn find_loop(job: Job) -> List<Size> {
-  claim follow_each_other(job, result)
+// Each ink that wasn't taken has a follower that wasn't either, so going from one to the next has
+// to come round. It goes by the first listed ones, so the order of the job file's lines doesn't
+// matter.
+fn find_loop(job: Job, taken: [Size]) -> List<Size> {
+  proved require taken.size < job.inks.size
+  proved require every ink in 0..job.inks.size { not is_free(job, taken, ink) }
+  claim is_circle(job, result)
+  claim never panics
 
-  needs = graph.Graph.of(job.inks, (edges, ink) => {
-    for earlier in ink.after.sorted() { edges.add(earlier) }
-  })
+  is_taken = Set.of(taken)
+  var follower = List.filled(job.inks.size, Size(0)), ink: Size = 0
+  for later, candidate in reverse job.inks {
+    invariant is_left(job, taken, ink) or every other in later..job.inks.size { taken.has(other) }
+    invariant every other in later..job.inks.size {
+      if not taken.has(other) {
+        every earlier in job.inks[other].after {
+          is_left(job, taken, follower[earlier]) and must_follow(job, follower[earlier], earlier)
+        }
+      }
+    }
 
-  _ = needs.reverse_toposort() catch cycle {
-    inks = cycle.nodes.map(ink => Size(ink))
-    if not is_loop(job, inks) { panic("the loop failed its check") }
-    return inks
+    if is_taken.has(later) { continue }
+    ink = later
+    for earlier in candidate.after { follower[earlier] = later }
   }
 
-  panic("inks that can't be put in order have a loop")
+  proof some_ink_is_left(job, taken)
+  var path = List<Size>(), is_on_path = List.filled(job.inks.size, false)
+  while not is_on_path[ink] {
+    invariant is_left(job, taken, ink)
+    invariant every other in 0..job.inks.size { is_on_path[other] == path.has(other) }
+    invariant every at in 1..path.size { must_follow(job, path[at], path[at - 1]) }
+    invariant if path.last() is some(last) { must_follow(job, ink, last) }
+
+    is_on_path[ink] = true
+    path.push(ink)
+    ink = follower[ink]
+  }
+
+  start = path.find(ink) else panic("the ink is on the path")
+  [ink] + path[start + 1..].reversed()
 }
 
 // Whether this ink needs flashing and no ink has to follow it.
@@ -196,38 +229,4 @@ pub fn ending_with(job: Job, order: [Size], last: Size) -> List<Size> {
   moved.remove(at)
   moved.push(last)
   moved
-}
-
-// Whether each of these inks has to follow another of them.
-spec fn follow_each_other(job: Job, inks: [Size]) -> Bool {
-  inks.size > 0 and every later in inks {
-    any earlier in inks { must_follow(job, later, earlier) }
-  }
-}
-
-fn is_loop(job: Job, inks: [Size]) -> Bool {
-  claim if result { follow_each_other(job, inks) }
-
-  for at, ink in inks {
-    earlier = inks[(at + 1) % inks.size]
-    if ink >= job.inks.size or not job.inks[ink].after.has(earlier) { return false }
-  }
-
-  not inks.is_empty()
-}
-
-// No ink of a loop can be the first of them to go down.
-proof fn loop_has_no_plan(job: Job, inks: [Size], plan: Plan) {
-  require follow_each_other(job, inks)
-  claim not is_valid(job, plan)
-
-  if is_valid(job, plan) {
-    pigeonhole_in_range(plan.steps, step => step.ink, 0, job.inks.size)
-    prove inks[0] < job.inks.size
-    if plan.steps.find_where(step => inks.has(step.ink)) is some(first) {
-      if inks.first_where(ink => must_follow(job, plan.steps[first].ink, ink)) is some(earlier) {
-        prove any step in plan.steps { step.ink == earlier }
-      }
-    }
-  }
 }

@@ -8,8 +8,12 @@ spec fn is_uncovered(job: Job, taken: [Size], ink: Int) -> Bool {
   }
 }
 
+spec fn is_left(job: Job, taken: [Size], ink: Size) -> Bool {
+  ink < job.inks.size and not taken.has(ink)
+}
+
 spec fn is_free(job: Job, taken: [Size], ink: Size) -> Bool {
-  ink < job.inks.size and not taken.has(ink) and is_uncovered(job, taken, ink)
+  is_left(job, taken, ink) and is_uncovered(job, taken, ink)
 }
 
 spec fn is_last_free(job: Job, taken: [Size], ink: Size) -> Bool {
@@ -70,4 +74,28 @@ proof fn reversal_is_listed_order(job: Job, taken: [Size]) {
   prove taken.all_distinct(ink => ink)
 
   pigeonhole_in_range(taken, ink => ink, 0, job.inks.size)
+}
+
+// In a valid plan, the last to go down of the inks that are left would be free.
+proof fn stuck_has_no_plan(job: Job, taken: [Size], plan: Plan) {
+  require taken.size < job.inks.size, every ink in 0..job.inks.size { not is_free(job, taken, ink) }
+  claim not is_valid(job, plan)
+
+  if is_valid(job, plan) {
+    pigeonhole_in_range(plan.steps, step => step.ink, 0, job.inks.size)
+    if plan.steps.find_last_where(step => not taken.has(step.ink)) is some(last) {
+      prove is_free(job, taken, plan.steps[last].ink)
+    } else {
+      pigeonhole(plan.steps, step => step.ink, taken)
+    }
+  }
+}
+
+proof fn some_ink_is_left(job: Job, taken: [Size]) {
+  require taken.size < job.inks.size
+  claim any ink in 0..job.inks.size { not taken.has(ink) }
+
+  if every ink in 0..job.inks.size { taken.has(ink) } {
+    pigeonhole(range_list(0, job.inks.size), ink => ink, taken.map(ink => Int(ink)))
+  }
 }

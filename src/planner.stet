@@ -23,6 +23,16 @@ pub fn best_plan(job: Job) -> Plan {
     every other: Plan { not is_valid(job, other) }
   }
 
+  // The reason that's given is true.
+  claim if fails :order_loop(inks) { ink_order.is_circle(job, inks) }
+  claim if fails :no_dryer {
+    job.dryers == 0 and any ink in job.inks { ink.needs_flash }
+  }
+
+  claim if fails :too_few_stations(needed) {
+    job.stations < needed and needed == job.inks.size + Int(job.inks.any(ink => ink.needs_flash))
+  }
+
   // Any valid plan meets the count that `budget.cheapest` minimizes.
   prove every other: Plan {
     if is_valid(job, other) {
