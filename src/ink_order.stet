@@ -72,64 +72,69 @@ fn from_last_to_first(job: Job) -> List<Size> {
   }
 
   while free.pop(is_listed_later) is some(ink) {
-    invariant is_heap(free.items(), is_listed_later)
+    invariant taken.size <= job.inks.size
     invariant takes_last_free(job, taken)
-    invariant every other in 0..job.inks.size {
-      followers[other] == followers_left(job, taken, other)
+    invariant are_counted(job, taken, followers)
+    invariant is_heap(free.items(), is_listed_later)
+    invariant every other: Size {
+      free.items().count_of(other) == Int(is_left(job, taken, other) and followers[other] == 0)
+    }
+
+    decreases job.inks.size - taken.size
+
+    proof zero_means_free(job, taken, followers)
+    prove is_last_free(job, taken, ink)
+    proof one_more_taken(job, taken, ink)
+    taken.push(ink)
+    uncover(job.inks[ink].after, edit followers, edit free)
+  }
+
+  proof zero_means_free(job, taken, followers)
+  taken
+}
+
+// Takes one follower from each of these inks, and frees those that have none left.
+fn uncover(inks: [Size], edit followers: [Int], edit free: Heap<Size>) {
+  proved require is_heap(free.items(), is_listed_later)
+  proved require every ink in inks {
+    ink < followers.size and followers[ink] >= inks.count_of(ink)
+  }
+
+  claim is_heap(free.items(), is_listed_later)
+  claim every ink in 0..followers.size {
+    followers[ink] == (old followers)[ink] - inks.count_of(ink)
+  }
+
+  claim every ink: Size {
+    free.items().count_of(ink)
+      == (old free).items().count_of(ink) + Int(inks.has(ink) and followers[ink] == 0)
+  }
+
+  claim never panics
+  claim terminates
+
+  for at, ink in inks {
+    invariant is_heap(free.items(), is_listed_later)
+    invariant every other in 0..followers.size {
+      followers[other] == (old followers)[other] - inks[..at].count_of(other)
     }
 
     invariant every other: Size {
       free.items().count_of(other)
-        == Int(other < job.inks.size and followers[other] == 0 and not taken.has(other))
+        == (old free).items().count_of(other) + Int(inks[..at].has(other) and followers[other] == 0)
     }
 
-    spec before = taken
-    prove every other in 0..job.inks.size {
-      (followers[other] == 0) == is_uncovered(job, taken, other)
-    } by {
-      none_left(job, taken, other)
-    }
-
-    prove is_last_free(job, taken, ink)
-    proof one_more_taken(job, taken, ink)
-    taken.push(ink)
-    prove every other in 0..job.inks.size {
-      followers[other] == followers_left(job, taken, other) + job.inks[ink].after.count_of(other)
-    } by {
-      one_fewer_left(job, before, ink, other)
-    }
-
-    prove every other in job.inks[ink].after { not taken.has(other) }
-    for at, earlier in job.inks[ink].after {
-      invariant is_heap(free.items(), is_listed_later)
-      invariant every other in 0..job.inks.size {
-        followers[other]
-          == followers_left(job, taken, other) + job.inks[ink].after[at..].count_of(other)
-      }
-
-      invariant every other: Size {
-        free.items().count_of(other)
-          == Int(other < job.inks.size and followers[other] == 0 and not taken.has(other))
-      }
-
-      followers[earlier] -= 1
-      if followers[earlier] == 0 { free.push(earlier, is_listed_later) }
-    }
+    prove followers[ink] > 0
+    followers[ink] -= 1
+    if followers[ink] == 0 { free.push(ink, is_listed_later) }
   }
-
-  prove every ink in 0..job.inks.size { not is_free(job, taken, ink) } by {
-    none_left(job, taken, ink)
-  }
-
-  taken
 }
 
 fn is_listed_later(a: Size, b: Size) -> Bool { a > b }
 
 // For each ink, the number of orders that put another after it.
 fn count_followers(job: Job) -> List<Int> {
-  claim result.size == job.inks.size
-  claim every ink in 0..job.inks.size { result[ink] == followers_left(job, [], ink) }
+  claim are_counted(job, [], result)
 
   var followers = List.filled(job.inks.size, 0)
   for later, ink in job.inks {
@@ -178,6 +183,7 @@ fn find_loop(job: Job, taken: [Size]) -> List<Size> {
   proof some_ink_is_left(job, taken)
   var path = List<Size>(), is_on_path = List.filled(job.inks.size, false)
   while not is_on_path[ink] {
+    decreases is_on_path.count(is_on => not is_on)
     invariant is_left(job, taken, ink)
     invariant every other in 0..job.inks.size { is_on_path[other] == path.has(other) }
     invariant every at in 1..path.size { must_follow(job, path[at], path[at - 1]) }

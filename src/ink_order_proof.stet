@@ -39,6 +39,20 @@ spec fn followers_left(job: Job, taken: [Size], ink: Size) -> Int {
   followers_below(job, taken, ink, job.inks.size)
 }
 
+spec fn are_counted(job: Job, taken: [Size], followers: [Int]) -> Bool {
+  followers.size == job.inks.size
+    and every ink in 0..job.inks.size { followers[ink] == followers_left(job, taken, ink) }
+}
+
+proof fn zero_means_free(job: Job, taken: [Size], followers: [Int]) {
+  require are_counted(job, taken, followers)
+  claim every ink in 0..job.inks.size {
+    is_free(job, taken, ink) == (not taken.has(ink) and followers[ink] == 0)
+  } by {
+    none_left(job, taken, ink)
+  }
+}
+
 proof fn none_left(job: Job, taken: [Size], ink: Size) {
   claim (followers_left(job, taken, ink) == 0) == is_uncovered(job, taken, ink)
 
@@ -64,6 +78,18 @@ proof fn one_fewer_left(job: Job, taken: [Size], later: Size, ink: Size) {
 proof fn one_more_taken(job: Job, taken: [Size], ink: Size) {
   require takes_last_free(job, taken), is_last_free(job, taken, ink)
   claim takes_last_free(job, taken + [ink])
+  claim taken.size < job.inks.size
+  claim every earlier in job.inks[ink].after { earlier != ink and not taken.has(earlier) }
+  claim every other in 0..job.inks.size {
+    followers_left(job, taken, other)
+      == followers_left(job, taken + [ink], other) + job.inks[ink].after.count_of(other)
+  } by {
+    one_fewer_left(job, taken, ink, other)
+  }
+
+  prove taken.all_distinct(other => other)
+
+  pigeonhole_in_range(taken + [ink], other => other, 0, job.inks.size)
 }
 
 proof fn reversal_is_listed_order(job: Job, taken: [Size]) {
@@ -74,6 +100,14 @@ proof fn reversal_is_listed_order(job: Job, taken: [Size]) {
   prove taken.all_distinct(ink => ink)
 
   pigeonhole_in_range(taken, ink => ink, 0, job.inks.size)
+
+  // An ink that's passed over for one listed above it wasn't free yet.
+  prove every later in 0..taken.size {
+    every at in 0..later {
+      taken[later] < taken[at]
+        or any between in at..later { must_follow(job, taken[between], taken[later]) }
+    }
+  }
 }
 
 // In a valid plan, the last to go down of the inks that are left would be free.

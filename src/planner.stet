@@ -33,6 +33,11 @@ pub fn best_plan(job: Job) -> Plan {
     job.stations < needed and needed == job.inks.size + Int(job.inks.any(ink => ink.needs_flash))
   }
 
+  // Every job gets a plan or a refusal. The exception is a count that would take 2^63 orders to
+  // overflow.
+  claim never panics except [ink_order.count_followers]
+  claim terminates
+
   // Any valid plan meets the count that `budget.cheapest` minimizes.
   prove every other: Plan {
     if is_valid(job, other) {
@@ -48,6 +53,7 @@ pub fn best_plan(job: Job) -> Plan {
   }
 
   var order = ink_order.as_listed(job) catch e { fail Refusal.order_loop(e.inks) }
+  prove order.last() is some(end) and end < job.inks.size
   needs_dryer = job.flash_count() > 0
   if needs_dryer and job.dryers == 0 { fail Refusal.no_dryer }
 
