@@ -10,7 +10,7 @@ import ./budget { Budget, is_cheapest, is_enough }
 import ./ink_order { is_print_order }
 import ./job { Job }
 import ./plan {
-  Plan, Step, Stop, is_valid, is_before, is_right_after, is_on_trip, moves_forward,
+  Plan, Step, Stop, is_valid, is_before, is_right_after, is_on_trip, moves_forward, print_order,
   cools_after_flashes, stays_on_press, has_one_layout,
 }
 
@@ -34,7 +34,7 @@ pub fn arrange(job: Job, order: [Size], budget: Budget) -> Plan {
   proved require is_cheapest(job, job.ends_on_flash(order), budget)
   claim is_valid(job, result)
   claim result.revolutions == budget.revolutions and result.dryer_stations.size == budget.dryers
-  claim result.steps.map(step => step.ink) == order
+  claim print_order(result) == order
   claim never panics
 
   ring = Ring { dryers: budget.dryers, ends_on_flash: job.ends_on_flash(order) }

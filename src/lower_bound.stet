@@ -11,10 +11,16 @@ import ./plan { Plan, Step, is_before, is_valid, must_follow }
 // The number of stations that flash at least once.
 pub spec fn dryers_used(job: Job, plan: Plan) -> Int { dryers_up_to(plan.steps, job.stations) }
 
+pub spec fn ends_on_flash(plan: Plan) -> Bool {
+  plan.steps.last() is some(step) and step.flash is not none
+}
+
 pub proof fn valid_plan_has_enough(job: Job, plan: Plan) {
   require is_valid(job, plan)
 
+  claim is_enough(job, ends_on_flash(plan), plan.revolutions, dryers_used(job, plan))
   claim is_enough(job, can_end_on_flash(job), plan.revolutions, dryers_used(job, plan))
+  claim dryers_used(job, plan) <= plan.dryer_stations.size
 
   prove plan.steps[0].print.revolution <= plan.revolutions
 
@@ -25,6 +31,7 @@ pub proof fn valid_plan_has_enough(job: Job, plan: Plan) {
   totals_up_to(job, plan, job.stations)
   cooling_up_to(job, plan, job.stations - 1)
   cooling_at_last_station(job, plan)
+  last_ink_is_finisher(job, plan)
   one_more_station(plan.steps, job.stations)
 }
 
@@ -129,8 +136,7 @@ proof fn cooling_at(job: Job, plan: Plan, station: Int) {
 // A flash at the very last stop leaves no room for another ink.
 proof fn cooling_at_last_station(job: Job, plan: Plan) {
   require is_valid(job, plan)
-  claim flash_count_at(plan.steps, job.stations)
-    <= plan.revolutions - Int(not can_end_on_flash(job))
+  claim flash_count_at(plan.steps, job.stations) <= plan.revolutions - Int(not ends_on_flash(plan))
   claim 0 <= tools_at(plan.steps, 1) <= 1
 
   one_tool_at(job, plan, 1)
@@ -143,10 +149,16 @@ proof fn cooling_at_last_station(job: Job, plan: Plan) {
         is_before(plan.steps[at].flash else plan.steps[at].print, plan.steps[at + 1].print)
       }
     }
-
-    pigeonhole_in_range(plan.steps, step => step.ink, 0, job.inks.size)
-    prove every later in 0..job.inks.size { not must_follow(job, later, plan.steps[at].ink) }
   }
+}
+
+proof fn last_ink_is_finisher(job: Job, plan: Plan) {
+  require is_valid(job, plan)
+  claim if ends_on_flash(plan) { can_end_on_flash(job) }
+
+  spec last = plan.steps[plan.steps.size - 1].ink
+  pigeonhole_in_range(plan.steps, step => step.ink, 0, job.inks.size)
+  prove every later in 0..job.inks.size { not must_follow(job, later, last) }
 }
 
 proof fn totals_up_to(job: Job, plan: Plan, last: Int) {

@@ -12,6 +12,8 @@ pub data Step { ink: Size, print: Stop, flash: Stop? = none }
 // is idle in it.
 pub data Plan { revolutions: Int, dryer_stations: List<Int>, steps: List<Step> }
 
+pub spec fn print_order(plan: Plan) -> [Size] { plan.steps.map(step => step.ink) }
+
 pub spec fn is_valid(job: Job, plan: Plan) -> Bool {
   prints_each_ink_once(job, plan.steps)
     and keeps_ink_order(job, plan.steps)

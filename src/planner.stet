@@ -4,7 +4,7 @@ import ./ink_order
 import ./job { Job }
 import ./layout
 import ./lower_bound
-import ./plan { Plan, is_valid, passes_check }
+import ./plan { Plan, is_valid, passes_check, print_order }
 
 pub type Refusal =
   | order_loop(List<Size>)  // Each ink has to go down after the next, and the last after the first.
@@ -16,6 +16,27 @@ pub fn best_plan(job: Job) -> Plan {
   claim if succeeds {
     every other: Plan {
       if is_valid(job, other) { result.revolutions <= other.revolutions }
+    }
+  }
+
+  // The inks only leave their listed order if that saves a revolution.
+  claim if succeeds {
+    ink_order.as_listed(job) returns listed
+      and (print_order(result) == listed or every other: Plan {
+        if is_valid(job, other) and print_order(other) == listed {
+          result.revolutions < other.revolutions
+        }
+      })
+  }
+
+  // The same order can't be printed as quickly with fewer dryers.
+  claim if succeeds {
+    every other: Plan {
+      if is_valid(job, other)
+          and print_order(other) == print_order(result)
+          and other.revolutions == result.revolutions {
+        result.dryer_stations.size <= other.dryer_stations.size
+      }
     }
   }
 
@@ -41,12 +62,10 @@ pub fn best_plan(job: Job) -> Plan {
   // Any valid plan meets the count that `budget.cheapest` minimizes.
   prove every other: Plan {
     if is_valid(job, other) {
-      budget.is_enough(
-        job,
-        ink_order.can_end_on_flash(job),
-        other.revolutions,
-        lower_bound.dryers_used(job, other),
-      )
+      dryers = lower_bound.dryers_used(job, other)
+      dryers <= other.dryer_stations.size
+        and budget.is_enough(job, lower_bound.ends_on_flash(other), other.revolutions, dryers)
+        and budget.is_enough(job, ink_order.can_end_on_flash(job), other.revolutions, dryers)
     }
   } by {
     lower_bound.valid_plan_has_enough(job, other)
