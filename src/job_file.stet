@@ -2,6 +2,8 @@
 import unicode
 import ./job { DryerCount, Ink, Job, StationCount }
 
+part job_file_proof
+
 // `line` is none if the mistake is in the file as a whole.
 pub data Mistake { line: Int?, problem: Problem }
 
@@ -31,20 +33,40 @@ type Draft {
   inks: List<Ink> = [],
   indexes: Map<Text, Size> = Map(),
 }
+  claim every name, index in @indexes { index < @inks.size and @inks[index].name == name }
+  claim every index, ink in @inks { @indexes.get(ink.name) == index }
 
 pub fn parse(text: Str) -> Job {
+  // No ink, flash or order in the file is lost, and each name stands for one ink.
+  claim if succeeds {
+    every line in text.trim_prefix("\u{feff}").lines() { keeps_line(result.inks, line) }
+  }
+
+  claim if succeeds { result.inks.all_distinct(ink => ink.name) }
+
   entries = read_entries(text)
 
   // The inks are read first, so that a line may name one that's listed below it.
   var draft = Draft {}
-  for entry in entries.sorted_by(entry => entry.key != :inks) {
+  sorted = entries.sorted_by(entry => entry.key != :inks)
+  for at, entry in sorted {
+    invariant every done in sorted[..at] { keeps(draft.inks, done.key, done.value) }
+
+    spec was = draft.inks
     draft.apply(entry) catch problem { fail Mistake { line: entry.line, problem } }
+    prove every done in sorted[..at] { keeps(draft.inks, done.key, done.value) } by {
+      still_keeps(draft.inks, was, done.key, done.value)
+    }
   }
 
   draft.finish() catch problem { fail Mistake { line: none, problem } }
 }
 
 fn read_entries(text: Str) -> List<Entry> {
+  claim if succeeds {
+    every line in text.trim_prefix("\u{feff}").lines() { is_entered(result, line) }
+  }
+
   var entries = List<Entry>()
   for index, untrimmed in text.trim_prefix("\u{feff}").lines() {
     line = index + 1
@@ -66,6 +88,10 @@ fn read_entries(text: Str) -> List<Entry> {
 fn is_line_break(c: Char) -> Bool { c is '\r' | '\u{85}' | '\u{2028}' | '\u{2029}' }
 
 fn Draft.apply(edit self, entry: Entry) {
+  claim if succeeds {
+    extends(@inks, old @inks) and keeps(@inks, entry.key, entry.value)
+  }
+
   match entry.key {
     :stations => {
       if @stations is not none { fail Problem.repeated_key(:stations) }
@@ -91,17 +117,31 @@ fn Draft.add_ink(edit self, name: Str) {
 
 // In "a, b < c < d", each ink goes down before those in the next group.
 fn Draft.add_order(edit self, value: Str) {
+  claim if succeeds { extends(@inks, old @inks) and keeps(@inks, :order, value) }
+
   if value.is_empty() { return }
   groups = value.split('<').map(group => @find_inks(group))
   if groups.size < 2 { fail Problem.order_without_sign }
   if groups.any(group => group.is_empty()) { fail Problem.blank_name }
 
   for at in 1..groups.size {
-    for later in groups[at] { @inks[later].after.extend(groups[at - 1]) }
+    invariant extends(@inks, old @inks) and @inks.size == old @inks.size
+    invariant every done in 1..at { all_follow(@inks, groups[done], groups[done - 1]) }
+
+    @put_after(groups[at], groups[at - 1])
   }
 }
 
+fn Draft.put_after(edit self, later: [Size], earlier: [Size]) {
+  claim extends(@inks, old @inks) and @inks.size == old @inks.size
+  claim all_follow(@inks, later, earlier)
+
+  for ink in later { @inks[ink].after.extend(earlier) }
+}
+
 fn Draft.find_inks(self, list: Str) -> List<Size> {
+  claim if succeeds { are_named(@inks, result, list) }
+
   read_names(list).map(name => @indexes.get(name) else fail Problem.unknown_ink(name))
 }
 
@@ -115,6 +155,10 @@ fn Draft.finish(take self) -> Job {
 }
 
 fn read_names(list: Str) -> List<Str> {
+  claim if succeeds {
+    every name: Text { result.has(name) == has_name(list, name) }
+  }
+
   if unicode.trim(list).is_empty() { return [] }
 
   names = list.split(',').map(name => unicode.trim(name))

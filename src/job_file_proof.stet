@@ -1,0 +1,104 @@
+// What a job file's lines ask for, as the proofs know it. None of this runs.
+part of job_file
+
+// Whether a list such as "a, b" has this name.
+spec fn has_name(list: Str, name: Str) -> Bool {
+  not unicode.trim(list).is_empty() and any part in list.split(',') { unicode.trim(part) == name }
+}
+
+spec fn goes_before(inks: [Ink], earlier: Str, later: Str) -> Bool {
+  any ink in inks {
+    ink.name == later
+      and any index in ink.after { index < inks.size and inks[index].name == earlier }
+  }
+}
+
+spec fn group_goes_before(inks: [Ink], first: Str, second: Str) -> Bool {
+  every earlier: Text {
+    every later: Text {
+      if has_name(first, earlier) and has_name(second, later) { goes_before(inks, earlier, later) }
+    }
+  }
+}
+
+// Whether these inks have all that a line with this key and value asks for.
+spec fn keeps(inks: [Ink], key: Key, value: Str) -> Bool {
+  match key {
+    :stations | :dryers => true
+    :inks => every name: Text {
+      if has_name(value, name) {
+        any ink in inks { ink.name == name }
+      }
+    }
+    :flash => every name: Text {
+      if has_name(value, name) {
+        any ink in inks { ink.name == name and ink.needs_flash }
+      }
+    }
+    :order => every i, first in value.split('<') {
+      every j, second in value.split('<') {
+        if j == i + 1 { group_goes_before(inks, first, second) }
+      }
+    }
+  }
+}
+
+spec fn is_skipped(line: Str) -> Bool {
+  unicode.trim(line).is_empty() or unicode.trim(line).starts_with("#")
+}
+
+spec fn keeps_line(inks: [Ink], line: Str) -> Bool {
+  if is_skipped(line) { return true }
+  (before, some(after)) = unicode.trim(line).cut(':') else return false
+  Key.from_name(unicode.trim(before)) is some(key) and keeps(inks, key, unicode.trim(after))
+}
+
+spec fn is_entered(entries: [Entry], line: Str) -> Bool {
+  if is_skipped(line) { return true }
+  (before, some(after)) = unicode.trim(line).cut(':') else return false
+  any entry in entries {
+    Key.from_name(unicode.trim(before)) == entry.key and entry.value == unicode.trim(after)
+  }
+}
+
+// Whether these indexes have an ink for each name in the list.
+spec fn are_named(inks: [Ink], indexes: [Size], list: Str) -> Bool {
+  (every index in indexes { index < inks.size }) and every name: Text {
+    if has_name(list, name) {
+      any index in indexes { inks[index].name == name }
+    }
+  }
+}
+
+// Whether these inks have all that the earlier ones had.
+spec fn extends(inks: [Ink], earlier: [Ink]) -> Bool {
+  inks.size >= earlier.size and every at, was in earlier {
+    inks[at].name == was.name
+      and (inks[at].needs_flash or not was.needs_flash)
+      and every index in was.after { inks[at].after.has(index) }
+  }
+}
+
+proof fn still_goes_before(inks: [Ink], was: [Ink], earlier: Str, later: Str) {
+  require extends(inks, was), goes_before(was, earlier, later)
+  claim goes_before(inks, earlier, later)
+}
+
+proof fn still_keeps(inks: [Ink], was: [Ink], key: Key, value: Str) {
+  require extends(inks, was), keeps(was, key, value)
+  claim keeps(inks, key, value)
+
+  prove every earlier: Text {
+    every later: Text {
+      if goes_before(was, earlier, later) { goes_before(inks, earlier, later) }
+    }
+  } by {
+    still_goes_before(inks, was, earlier, later)
+  }
+}
+
+spec fn all_follow(inks: [Ink], later: [Size], earlier: [Size]) -> Bool {
+  every ink in later {
+    ink < inks.size and every other in earlier { inks[ink].after.has(other) }
+  }
+}
