@@ -26,6 +26,11 @@ Options is cli.Cli { job as "JOB" }
 type Failure = cannot_fit(Text) | bad_input(Text) | lost_output(Text)
 
 fn run(options: Options) {
+  // What's worded for the operator is the planner's own answer, for the job that was read.
+  claim before planner.best_plan(planned) { job_file.parse returned planned }
+  claim before report.setup_sheet(worded, answer) { planner.best_plan(worded) returned answer }
+  claim before report.explanation(worded, reason) { planner.best_plan(worded) failed reason }
+
   contents = io.reader_or_stdin(options.job?.path()).read_all() catch e {
     fail Failure.bad_input("{e}")
   }

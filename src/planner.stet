@@ -89,6 +89,8 @@ pub fn best_plan(job: Job) -> Plan {
   }
 
   found = layout.arrange(job, order, chosen)
+
+  // This is proved to pass. It stays for builds that are made without the proofs.
   if not passes_check(job, found) or found.revolutions != best.revolutions {
     panic("the plan failed its check")
   }

@@ -1,12 +1,15 @@
 // Words a plan, or the reason that there's none, for the operator.
 import ./job { Job }
-import ./plan { Plan, Stop }
+import ./plan { Plan, Stop, is_valid }
 import ./planner { Refusal }
 
 // One station, or a range of them, and what it holds or does.
 type Row { stations: Text, text: Text }
 
 pub fn setup_sheet(job: Job, plan: Plan) -> Text {
+  proved require is_valid(job, plan)
+  claim never panics
+
   layout = layout_rows(job, plan)
   var width = 0
   for row in layout { width = max(width, row.stations.size) }
@@ -34,7 +37,7 @@ fn layout_rows(job: Job, plan: Plan) -> List<Row> {
 
   var rows = List<Row>(), previous = 0
   for (station, text) in (screens + dryers).sorted() {
-    if previous + 1 < station { rows.push(empty_row(previous + 1, station - 1)) }
+    if previous < station - 1 { rows.push(empty_row(previous + 1, station - 1)) }
     rows.push(Row { stations: "{station}", text })
     previous = station
   }
@@ -48,8 +51,14 @@ fn empty_row(first: Int, last: Int) -> Row {
 }
 
 fn revolution_rows(job: Job, plan: Plan) -> List<List<Row>> {
+  proved require is_valid(job, plan)
+  claim never panics
+
   var revolutions = List.filled(plan.revolutions, List<Row>())
+  prove plan.steps[0].print.revolution <= plan.revolutions
   for step in plan.steps {
+    invariant revolutions.size == plan.revolutions
+
     add_work(edit revolutions, step.print, "print {job.inks[step.ink].name}")
     if step.flash is some(flash) { add_work(edit revolutions, flash, "flash") }
   }
@@ -57,7 +66,7 @@ fn revolution_rows(job: Job, plan: Plan) -> List<List<Row>> {
   revolutions
 }
 
-fn add_work(edit revolutions: List<List<Row>>, stop: Stop, take text: Text) {
+inline fn add_work(edit revolutions: List<List<Row>>, stop: Stop, take text: Text) {
   revolutions[stop.revolution - 1].push(Row { stations: "{stop.station}", text })
 }
 
