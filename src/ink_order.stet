@@ -114,17 +114,10 @@ fn uncover(inks: [Size], edit followers: [Int], edit free: Heap<Size>) {
   claim terminates
 
   for at, ink in inks {
-    invariant is_heap(free.items(), is_listed_later)
     invariant every other in 0..followers.size {
       followers[other] == (old followers)[other] - inks[..at].count_of(other)
     }
 
-    invariant every other: Size {
-      free.items().count_of(other)
-        == (old free).items().count_of(other) + Int(inks[..at].has(other) and followers[other] == 0)
-    }
-
-    prove followers[ink] > 0
     followers[ink] -= 1
     if followers[ink] == 0 { free.push(ink, is_listed_later) }
   }
@@ -142,13 +135,7 @@ fn count_followers(job: Job) -> List<Int> {
       followers[other] == followers_below(job, [], other, later)
     }
 
-    for at, earlier in ink.after {
-      invariant every other in 0..job.inks.size {
-        followers[other] == followers_below(job, [], other, later) + ink.after[..at].count_of(other)
-      }
-
-      followers[earlier] += 1
-    }
+    for earlier in ink.after { followers[earlier] += 1 }
   }
 
   followers
@@ -184,7 +171,6 @@ fn find_loop(job: Job, taken: [Size]) -> List<Size> {
   var path = List<Size>(), is_on_path = List.filled(job.inks.size, false)
   while not is_on_path[ink] {
     decreases is_on_path.count(is_on => not is_on)
-    invariant is_left(job, taken, ink)
     invariant every other in 0..job.inks.size { is_on_path[other] == path.has(other) }
     invariant every at in 1..path.size { must_follow(job, path[at], path[at - 1]) }
     invariant if path.last() is some(last) { must_follow(job, ink, last) }

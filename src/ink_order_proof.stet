@@ -55,24 +55,12 @@ proof fn zero_means_free(job: Job, taken: [Size], followers: [Int]) {
 
 proof fn none_left(job: Job, taken: [Size], ink: Size) {
   claim (followers_left(job, taken, ink) == 0) == is_uncovered(job, taken, ink)
-
-  prove every end in 0..job.inks.size + 1 {
-    (followers_below(job, taken, ink, end) == 0) == every later in 0..end {
-      if must_follow(job, later, ink) { taken.has(later) }
-    }
-  }
 }
 
 proof fn one_fewer_left(job: Job, taken: [Size], later: Size, ink: Size) {
   require later < job.inks.size, not taken.has(later)
   claim followers_left(job, taken, ink)
     == followers_left(job, taken + [later], ink) + job.inks[later].after.count_of(ink)
-
-  prove every end in 0..job.inks.size + 1 {
-    followers_below(job, taken, ink, end)
-      == followers_below(job, taken + [later], ink, end)
-        + if later < end { job.inks[later].after.count_of(ink) } else { 0 }
-  }
 }
 
 proof fn one_more_taken(job: Job, taken: [Size], ink: Size) {
@@ -87,8 +75,6 @@ proof fn one_more_taken(job: Job, taken: [Size], ink: Size) {
     one_fewer_left(job, taken, ink, other)
   }
 
-  prove taken.all_distinct(other => other)
-
   pigeonhole_in_range(taken + [ink], other => other, 0, job.inks.size)
 }
 
@@ -96,8 +82,6 @@ proof fn reversal_is_listed_order(job: Job, taken: [Size]) {
   require takes_last_free(job, taken), taken.size >= job.inks.size
   claim is_print_order(job, taken.reversed())
   claim is_as_listed(job, taken.reversed())
-
-  prove taken.all_distinct(ink => ink)
 
   pigeonhole_in_range(taken, ink => ink, 0, job.inks.size)
 
@@ -118,6 +102,7 @@ proof fn stuck_has_no_plan(job: Job, taken: [Size], plan: Plan) {
   if is_valid(job, plan) {
     pigeonhole_in_range(plan.steps, step => step.ink, 0, job.inks.size)
     if plan.steps.find_last_where(step => not taken.has(step.ink)) is some(last) {
+      // Whatever has to follow it comes later, and so is taken.
       prove is_free(job, taken, plan.steps[last].ink)
     } else {
       pigeonhole(plan.steps, step => step.ink, taken)

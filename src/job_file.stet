@@ -103,16 +103,26 @@ fn Draft.apply(edit self, entry: Entry) {
       count = entry.value.to_int() else fail Problem.bad_dryer_count
       @dryers = DryerCount.of(count) else fail Problem.bad_dryer_count
     }
-    :inks => for name in read_names(entry.value) { @add_ink(name) }
-    :flash => for ink in @find_inks(entry.value) { @inks[ink].needs_flash = true }
+    :inks => @add_inks(entry.value)
+    :flash => @add_flashes(entry.value)
     :order => @add_order(entry.value)
   }
 }
 
-fn Draft.add_ink(edit self, name: Str) {
-  if @indexes.has(name) { fail Problem.repeated_ink(name) }
-  @indexes[name] = @inks.size
-  @inks.push(Ink { name })
+fn Draft.add_inks(edit self, list: Str) {
+  claim if succeeds { extends(@inks, old @inks) and keeps(@inks, :inks, list) }
+
+  for name in read_names(list) {
+    if @indexes.has(name) { fail Problem.repeated_ink(name) }
+    @indexes[name] = @inks.size
+    @inks.push(Ink { name })
+  }
+}
+
+fn Draft.add_flashes(edit self, list: Str) {
+  claim if succeeds { extends(@inks, old @inks) and keeps(@inks, :flash, list) }
+
+  for ink in @find_inks(list) { @inks[ink].needs_flash = true }
 }
 
 // In "a, b < c < d", each ink goes down before those in the next group.

@@ -79,11 +79,6 @@ spec fn extends(inks: [Ink], earlier: [Ink]) -> Bool {
   }
 }
 
-proof fn still_goes_before(inks: [Ink], was: [Ink], earlier: Str, later: Str) {
-  require extends(inks, was), goes_before(was, earlier, later)
-  claim goes_before(inks, earlier, later)
-}
-
 proof fn still_keeps(inks: [Ink], was: [Ink], key: Key, value: Str) {
   require extends(inks, was), keeps(was, key, value)
   claim keeps(inks, key, value)
@@ -92,8 +87,6 @@ proof fn still_keeps(inks: [Ink], was: [Ink], key: Key, value: Str) {
     every later: Text {
       if goes_before(was, earlier, later) { goes_before(inks, earlier, later) }
     }
-  } by {
-    still_goes_before(inks, was, earlier, later)
   }
 }
 

@@ -10,8 +10,8 @@ import ./budget { Budget, is_cheapest, is_enough }
 import ./ink_order { is_print_order }
 import ./job { Job }
 import ./plan {
-  Plan, Step, Stop, is_valid, is_before, is_right_after, is_on_trip, moves_forward, print_order,
-  cools_after_flashes, stays_on_press, has_one_layout,
+  Plan, Step, Stop, cools_after_flashes, has_one_layout, is_before, is_right_after, is_valid,
+  moves_forward, print_order, stays_on_press,
 }
 
 part layout_proof
@@ -124,16 +124,15 @@ fn Ring.next(self, leg: Leg) -> Leg {
 
 // Returns the station of each dryer.
 fn number_dryers(bays: [Bay], dryers: Size) -> List<Int> {
-  proved require dryers <= bays.size and room_for(bays) <= 1 << 58
+  proved require dryers <= bays.size
+  proved require room_for(bays) <= 1 << 58  // Any list of inks is smaller, so no sum overflows.
   claim result.size == dryers and are_numbered(bays, result)
   claim never panics
 
   var dryer_stations = List<Int>(), station = 0
   for number in 0..dryers {
-    invariant dryer_stations.size == number and are_numbered(bays, dryer_stations)
     invariant station == first_station(bays, number) - 1
 
-    proof bays_in_turn(bays, number + 1, bays.size)
     station += bays[number].width() + 1
     dryer_stations.push(station)
   }

@@ -123,11 +123,6 @@ spec fn first_station(bays: [Bay], number: Int) -> Int {
   }
 }
 
-proof fn bays_in_turn(bays: [Bay], first: Int, second: Int) {
-  require 0 <= first <= second <= bays.size
-  claim first_station(bays, first) + second - first <= first_station(bays, second)
-}
-
 spec fn are_numbered(bays: [Bay], dryer_stations: [Int]) -> Bool {
   dryer_stations.size <= bays.size
     and every number, station in dryer_stations { station == first_station(bays, number + 1) - 1 }
@@ -178,7 +173,9 @@ proof fn layout_keeps_rules(
 ) {
   require is_laid_out(plan, flashes, ring, places, bays), flashes.size > 0
   require ring.ends_on_flash == flashes[flashes.size - 1]
-  require ring.dryers <= job.dryers, room_for(bays) + ring.dryers <= job.stations + 1
+  require ring.dryers <= job.dryers
+
+  // The last bay, or the dryer after it if the job ends on a flash, is on the press.
   require first_station(bays, bays.size) - 2 + Int(ring.ends_on_flash) <= job.stations
   require places[places.size - 1].leg.revolution <= plan.revolutions
   claim moves_forward(plan.steps)
@@ -186,6 +183,7 @@ proof fn layout_keeps_rules(
   claim stays_on_press(job, plan)
   claim has_one_layout(job, plan)
 
+  // The bays follow each other, and each screen is between its bay's dryers.
   prove every second in 0..bays.size + 1 {
     every first in 0..second {
       first_station(bays, first + 1) <= first_station(bays, second)
@@ -198,6 +196,7 @@ proof fn layout_keeps_rules(
       < first_station(bays, places[at].leg.bay + 1) - 1
   }
 
+  // Each stop comes after the one before it, and a print isn't right after a flash.
   prove every step in plan.steps {
     if step.flash is some(flash) { is_before(step.print, flash) }
   }

@@ -141,6 +141,8 @@ proof fn cooling_at_last_station(job: Job, plan: Plan) {
 
   one_tool_at(job, plan, 1)
   once_a_revolution(job, plan, job.stations, plan.revolutions)
+
+  // A later ink would have to be printed after the last stop.
   if plan.steps.find_where(
     step => flashes_at(step, job.stations) and flash_revolution(step) == plan.revolutions
   ) is some(at) {
@@ -156,9 +158,7 @@ proof fn last_ink_is_finisher(job: Job, plan: Plan) {
   require is_valid(job, plan)
   claim if ends_on_flash(plan) { can_end_on_flash(job) }
 
-  spec last = plan.steps[plan.steps.size - 1].ink
   pigeonhole_in_range(plan.steps, step => step.ink, 0, job.inks.size)
-  prove every later in 0..job.inks.size { not must_follow(job, later, last) }
 }
 
 proof fn totals_up_to(job: Job, plan: Plan, last: Int) {

@@ -132,7 +132,6 @@ fn check_inks(job: Job, steps: [Step]) -> Bool {
       is_printed[ink] == any i in 0..at { steps[i].ink == ink }
     }
 
-    invariant steps[..at].all_distinct(done => done.ink)
     invariant every j in 0..at {
       every earlier in job.inks[steps[j].ink].after {
         any i in 0..j { steps[i].ink == earlier }

@@ -72,7 +72,6 @@ pub fn best_plan(job: Job) -> Plan {
   }
 
   var order = ink_order.as_listed(job) catch e { fail Refusal.order_loop(e.inks) }
-  prove order.last() is some(end) and end < job.inks.size
   needs_dryer = job.flash_count() > 0
   if needs_dryer and job.dryers == 0 { fail Refusal.no_dryer }
 

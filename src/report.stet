@@ -55,10 +55,7 @@ fn revolution_rows(job: Job, plan: Plan) -> List<List<Row>> {
   claim never panics
 
   var revolutions = List.filled(plan.revolutions, List<Row>())
-  prove plan.steps[0].print.revolution <= plan.revolutions
   for step in plan.steps {
-    invariant revolutions.size == plan.revolutions
-
     add_work(edit revolutions, step.print, "print {job.inks[step.ink].name}")
     if step.flash is some(flash) { add_work(edit revolutions, flash, "flash") }
   }
