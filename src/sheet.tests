@@ -225,6 +225,19 @@ test "a refusal gives the first reason that's true of the job" (drawn: Drawn) {
   expect_right_answer(Request { ..request, rules: request.rules.filter(((a, b)) => a > b) })
 }
 
+// Drawn rules seldom have a long loop as their only one.
+test "a long circle is named in full" (drawn: Drawn) {
+  request = drawn.request()
+  var inks = List<Int>()
+  for ink in 0..request.flashes.size { inks.insert(Sim.below(ink + 1), ink) }
+
+  // The inks from `length` on hang from the circle, and aren't in it.
+  length = 1 + Sim.below(inks.size)
+  rules =
+    List.filled_by(inks.size - 1, at => (inks[at], inks[at + 1])) + [(inks[length - 1], inks[0])]
+  expect_right_answer(Request { ..request, rules })
+}
+
 test "moving and repeating order lines doesn't change the answer" (drawn: Drawn) {
   whole = drawn.request()
   for rules in [whole.rules.filter(((a, b)) => a != b), whole.rules.filter(((a, b)) => a > b)] {

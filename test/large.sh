@@ -26,6 +26,17 @@ expect_summary 100001 1 '100,000 revolutions, with 100,000 screens and 1 dryer'
 expect_summary 200000 100000 '2 revolutions, with 100,000 screens and 50,000 dryers'
 expect_summary $most $most '1 revolution, with 100,000 screens and 100,000 dryers'
 
+# One ink pulls all the others ahead of it, and its order names them from last to first.
+awk -v most=$most -v inks=$inks 'BEGIN {
+  print "stations: " most "\ndryers: 0\ninks: top"
+  for (i = 1; i <= inks; i++) print "inks: ink" i
+  printf "order: ink" inks
+  for (i = inks - 1; i >= 1; i--) printf ", ink" i
+  print " < top"
+}' | "$PROGRAM" > out
+{ seq -f 'ink%.0f' $inks; echo top; } > expected
+sed -n 's/.*  print //p' out | cmp - expected
+
 code=0
 { chain $most 1; echo "order: ink1 < ink$inks"; } | "$PROGRAM" 2> err || code=$?
 [ $code = 1 ]
