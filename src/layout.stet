@@ -43,6 +43,7 @@ pub fn arrange(job: Job, order: [Size], budget: Budget) -> Plan {
   prove flashes_before(flashes, flashes.size) == job.flash_count()
   proof cheapest_can_be_spent(job, flashes, ring, budget)
   (places, bays) = assign_bays(flashes, ring, budget.idle_passes)
+  proof ends_within_budget(job, flashes, ring, budget, places[places.size - 1].leg)
   dryer_stations = number_dryers(bays, ring.dryers)
 
   var steps = List<Step>()
@@ -72,6 +73,7 @@ fn assign_bays(flashes: [Bool], ring: Ring, idle_passes: Size) -> (List<Place>, 
   claim are_in_turn(flashes, ring, result.0)
   claim passes_before(ring, result.0[flashes.size - 1].leg)
     == flashes_before(flashes, flashes.size - 1) + idle_passes
+  claim is_used(ring, result.0[flashes.size - 1].leg)
   claim room_for(result.1) == flashes.size + last_bay_of(ring) - idle_passes
   claim never panics
 

@@ -12,6 +12,11 @@ spec fn flashes_before(flashes: [Bool], end: Int) -> Int {
 // The number of times that the shirt has passed a dryer.
 spec fn passes_before(ring: Ring, leg: Leg) -> Int { (leg.revolution - 1) * ring.dryers + leg.bay }
 
+// Unless the job ends on a flash, bay 0 only prints on the first revolution.
+spec fn is_used(ring: Ring, leg: Leg) -> Bool {
+  leg.bay > 0 or ring.ends_on_flash or leg.revolution == 1
+}
+
 // The stations that the bays would take if each one without a lead had a cooling gap.
 spec fn room_for(bays: [Bay]) -> Int { bays.sum(bay => max(bay.lead, 1) + bay.others) }
 
@@ -105,6 +110,16 @@ proof fn cheapest_can_be_spent(job: Job, flashes: [Bool], ring: Ring, budget: Bu
   claim can_spend(flashes, ring, budget.idle_passes)
 
   prove not is_enough(job, ring.ends_on_flash, budget.revolutions, budget.dryers - 1)
+}
+
+proof fn ends_within_budget(job: Job, flashes: [Bool], ring: Ring, budget: Budget, last: Leg) {
+  require flashes.size > 0, flashes_before(flashes, flashes.size) == job.flash_count()
+  require ring.ends_on_flash == flashes[flashes.size - 1], ring.dryers == budget.dryers
+  require is_cheapest(job, ring.ends_on_flash, budget)
+  require passes_before(ring, last)
+    == flashes_before(flashes, flashes.size - 1) + budget.idle_passes
+  require is_used(ring, last)
+  claim last.revolution <= budget.revolutions
 }
 
 spec fn width_of(bay: Bay) -> Int {
