@@ -75,23 +75,34 @@ with thousands of inks is planned at once. Among the plans that tie:
 ## How sure it is
 
 **Proved,** for every job. A plan here prints each ink once and flashes just the inks that need it.
-- No plan that keeps the rules below takes fewer revolutions than the count that the planner works
-  out.
-- A job that's refused as not fitting has no such plan. For an ink order that goes in a circle, this
-  rests on checking the circle each time that one is found.
+- If a job file is accepted, its job has every ink, flash and order that the file gives, in groups
+  and chains too. That job is the one that's planned.
+- The plan keeps these rules:
+  - Every ink is printed once, after the inks that have to go before it.
+  - An ink that needs flashing is flashed before the next one is printed.
+  - Nothing is printed at the stop right after a flash, even across revolutions.
+  - Each station holds one thing, and the plan needs no more stations or dryers than the job has.
+- No plan that keeps those rules takes fewer revolutions.
+- The inks go down as they're listed, with those that an ink has to follow pulled ahead of it, unless
+  another order saves a revolution. No plan prints the same order as quickly with fewer dryers.
+- A job that's refused as not fitting has no such plan, and the planner's reason is true: the inks do
+  go in a circle, or there's no dryer for a flash, or the press lacks the stations that it says.
+- Planning always ends in a plan or a refusal, and neither it nor wording the sheet panics. That
+  leaves out running out of memory, and overflowing a count of 2^63 orders.
 
-**Checked on every run,** before anything is printed. The check is proved to pass only plans that
-keep these rules, and the program panics if its plan doesn't.
-- Every ink is printed once, after the inks that have to go before it.
-- An ink that needs flashing is flashed before the next one is printed.
-- Nothing is printed at the stop right after a flash, even across revolutions.
-- Each station holds one thing, and the plan needs no more stations or dryers than the job has.
-- The plan takes exactly the revolutions that were counted.
+The proofs assume the claims of Stet's own libraries, and use them to split and trim the file's text.
+
+**Checked on every run** as well: the plan is tested against the rules before it's printed. That
+check is proved to pass, so it only matters to a build that was made without the proofs.
 
 **Only tested.**
-- That the planner's plan always passes that check: on full to roomy presses with up to 24 flashes,
-  on generated jobs, and on jobs of 100,000 inks.
+- The rest of reading a job file: that a good file is accepted, its station and dryer counts, the
+  order of its list of inks, that nothing is added to the job, and the mistakes that are reported.
+  Files are generated with groups, chains, odd names and lines in any order.
 - That the rules are SPEC.md's, and that an extra flash never helps: small jobs are compared with a
   search of every layout.
-- Reading the job file, the tie-breaking, the reason that a refusal gives, and the printed sheet,
-  which a test follows stop by stop.
+- Which ink is moved to save a revolution, that spare stations are at the end, which reason is given
+  if there are several, and that moving `order` lines changes nothing. These use generated jobs.
+- The words that are printed. For generated jobs, a test follows the sheet stop by stop, checks the
+  counts in its first line, and checks each refusal's message against the job.
+- The exit codes, and jobs of 100,000 inks.
