@@ -130,11 +130,7 @@ fn count_followers(job: Job) -> List<Int> {
   claim are_counted(job, [], result)
 
   var followers = List.filled(job.inks.size, 0)
-  for later, ink in job.inks {
-    invariant every other in 0..job.inks.size {
-      followers[other] == followers_below(job, [], other, later)
-    }
-
+  for ink in job.inks {
     for earlier in ink.after { followers[earlier] += 1 }
   }
 

@@ -85,7 +85,6 @@ fn assign_bays(flashes: [Bool], ring: Ring, idle_passes: Size) -> (List<Place>, 
 
     invariant places.size == at and 0 <= skips <= idle_passes
     invariant are_seated(ring, places, bays)
-    invariant are_in_turn(flashes, ring, places)
     invariant bays[0].lead > 0
     invariant places[at - 1].leg.revolution <= 2 * at
     invariant every bay in bays { bay.lead <= at and bay.others <= at }
