@@ -58,7 +58,7 @@ test "a mistake is reported with its line" {
 }
 
 test "a line that an editor may show as two is refused, so that its second half isn't lost" {
-  split = each("\r", "\u{85}", "\u{2028}", "\u{2029}")
+  split = each("\r", "\u{b}", "\u{c}", "\u{85}", "\u{2028}", "\u{2029}")
   first_half = each("# A note.", "inks: b,")
   expect mistake_in("{press}inks: a\n{first_half}{split}flash: a\n")
     == Mistake { line: 4, problem: :stray_line_break }
