@@ -1,6 +1,7 @@
 // Writes job files from generated lines, and reads them back. What a file means is worked out from
 // those lines, and never from its text.
 import sim
+import extra/ucd/breaks
 import ./job_file { Mistake, Problem, parse }
 
 // Some of these differ only slightly, and some look like the file's own syntax.
@@ -106,5 +107,41 @@ test "a mistake is reported with its line, whatever is around it" (drawn: List<L
     at = Sim.below(texts.size + 1)
     texts.insert(at, bad)
     expect parse(file_text(texts)) fails mistake and mistake == Mistake { line: at + 1, problem }
+  }
+}
+
+// Whether Unicode's own tables start a new line after this character.
+fn starts_new_line(c: Char) -> Bool {
+  breaks.line_segments("a{c}b").list().count(segment => segment.break_kind == :mandatory) > 1
+}
+
+// Every line break is a space or a control character.
+fn spaces_and_controls() -> List<Char> {
+  List
+    .filled_by(0x10000, code => Char.of(u32(code)))
+    .filter_map(c => c)
+    .filter(c => c.is_space() or c.is_unsafe_to_print())
+}
+
+const stray_breaks: List<Char> = spaces_and_controls().filter(c => c != '\n' and starts_new_line(c))
+
+test "no line is lost, whichever of Unicode's line breaks comes before it" (drawn: List<Line>) {
+  texts = line_texts(listing_each_once(drawn), 8, 1)
+  for stray in stray_breaks {
+    line = 1 + Sim.below(texts.size - 1)
+    (above, below) = (texts[line - 1], texts[line])
+    joined = file_text(texts[..line - 1] + ["{above}{stray}{below}"] + texts[line + 1..])
+    if above.chars.all(c => c.is_space()) or below.chars.all(c => c.is_space()) {
+      expect parse(joined) == parse(file_text(texts))
+    } else {
+      expect parse(joined) fails mistake and mistake == Mistake { line, problem: :stray_line_break }
+    }
+  }
+}
+
+test "a comment may hold any space or control character that doesn't start a new line" {
+  job_text = "stations: 8\ndryers: 1\ninks: red\n"
+  for c in spaces_and_controls().filter(c => not starts_new_line(c)) {
+    expect parse("{job_text}# Don't{c}flash: red") == parse(job_text)
   }
 }
