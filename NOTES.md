@@ -31,5 +31,6 @@
   harmless.
 - A `#` only starts a comment at the beginning of a line, so an ink can be named `Blue #2`.
 - A job file is UTF-8, and may have a byte-order mark and Windows line endings. Any other line
-  break inside a line, such as a lone CR, is a mistake, even in a comment.
+  break inside a line, such as a lone CR, a vertical tab or a form feed, is a mistake, even in a
+  comment.
 - The revolutions count the last flash too, and a partly used revolution counts as a whole one.

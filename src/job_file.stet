@@ -83,9 +83,11 @@ fn read_entries(text: Str) -> List<Entry> {
   entries
 }
 
-// These don't end a line here, but an editor may show what follows one as a line of its own. It
-// mustn't vanish into a comment or an ink's name.
-fn is_line_break(c: Char) -> Bool { c is '\r' | '\u{85}' | '\u{2028}' | '\u{2029}' }
+// Unicode's line breaks other than LF. They don't end a line here, but an editor or a terminal may
+// show what follows one as a line of its own. It mustn't vanish into a comment or an ink's name.
+fn is_line_break(c: Char) -> Bool {
+  c is '\u{b}' | '\u{c}' | '\r' | '\u{85}' | '\u{2028}' | '\u{2029}'
+}
 
 fn Draft.apply(edit self, entry: Entry) {
   claim if succeeds {
