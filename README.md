@@ -45,7 +45,7 @@ One revolution would take nine stations, so the plan has two:
 Stations are numbered in the order that a shirt meets them, and the last is next to station 1.
 
 The exit code is 0 for a plan, 1 if the job can't fit, 2 for a mistake in the job file or the command
-line, and 3 if the output couldn't be written.
+line, and 3 if the plan couldn't be written. A closed pipe, as after `| head`, ends it with 141.
 
 ## The job file
 
@@ -99,10 +99,13 @@ check is proved to pass, so it only matters to a build that was made without the
 - The rest of reading a job file: that a good file is accepted, its station and dryer counts, the
   order of its list of inks, that nothing is added to the job, and the mistakes that are reported.
   Files are generated with groups, chains, odd names and lines in any order.
+- That no line is hidden behind a stray line break, since the proof only ends a line at LF or CR LF.
+  Each of Unicode's other line breaks is tried in generated files.
 - That the rules are SPEC.md's, and that an extra flash never helps: small jobs are compared with a
   search of every layout.
 - Which ink is moved to save a revolution, that spare stations are at the end, which reason is given
   if there are several, and that moving `order` lines changes nothing. These use generated jobs.
 - The words that are printed. For generated jobs, a test follows the sheet stop by stop, checks the
   counts in its first line, and checks each refusal's message against the job.
-- The exit codes, and jobs of 100,000 inks.
+- The exit codes, and jobs of 100,000 inks. An order between two groups takes memory for every pair
+  of their inks, which comes to 1.5 GB for two groups of 10,000.
