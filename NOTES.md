@@ -4,13 +4,20 @@
 - **How soon must an ink be flashed?** SPEC.md only says that some inks need flashing. Here such an
   ink is flashed before *any* other ink is printed, since any screen would pick it up while it's
   wet. So two inks never share a flash, and an ink that's printed last is still flashed. If the
-  flash only had to come before the inks that are ordered after it, some jobs would take fewer
-  revolutions.
+  flash only had to come before the inks that are ordered after it, many crowded jobs would take fewer
+  revolutions. With 5 stations, 1 dryer, `flash: a, b` and `order: a, b < c`, it would be 1 and not 2.
 - **Are there stations for loading and unloading?** SPEC.md names none. Here a shirt goes on just
   before station 1 and comes off just after the last station, and any station may hold a screen or
   a dryer.
 - **Can an ink be printed twice?** Here each ink has one screen and is printed once. For
   print-flash-print, list two inks, which take two screens.
+- **Should an ink's name be refused if it looks like a slip?** Here a name may have a `#` or a colon.
+  So `inks: white, red # top, wet on wet` is planned with three screens, and `inks: white, red
+  flash: white`, run together on one line, with no flash. Only the names on the sheet show it.
+  Refusing `# ` and `flash:` in a name would catch both, and still allow `Blue #2`.
+- **Are two names that look alike one ink?** Here they're compared exactly. So `inks: red, Red` takes
+  two screens, and `flash: red` flashes only one. The same goes for `café` with its accent typed in
+  two ways. They could be reported as an ink that's listed twice.
 
 ## Rules that must always hold
 1. Every ink is printed once, and never before an ink that has to go under it.
