@@ -1,7 +1,7 @@
 // Writes job files from generated lines, and reads them back. What a file means is worked out from
 // those lines, and never from its text.
 import sim
-import extra/ucd/breaks
+import unicode
 import ./job_file { Mistake, Problem, parse }
 
 // Some of these differ only slightly, and some look like the file's own syntax.
@@ -110,9 +110,9 @@ test "a mistake is reported with its line, whatever is around it" (drawn: List<L
   }
 }
 
-// Whether Unicode's own tables start a new line after this character.
+// In Unicode, white space that doesn't move along the line starts a new one.
 fn starts_new_line(c: Char) -> Bool {
-  breaks.line_segments("a{c}b").list().count(segment => segment.break_kind == :mandatory) > 1
+  c.is_space() and c != '\t' and unicode.category(c) != :space_separator
 }
 
 // Every line break is a space or a control character.
@@ -124,6 +124,8 @@ fn spaces_and_controls() -> List<Char> {
 }
 
 const stray_breaks: List<Char> = spaces_and_controls().filter(c => c != '\n' and starts_new_line(c))
+
+expect stray_breaks.size == 6  // With LF, Unicode has seven.
 
 test "no line is lost, whichever of Unicode's line breaks comes before it" (drawn: List<Line>) {
   texts = line_texts(listing_each_once(drawn), 8, 1)
