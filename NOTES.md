@@ -1,16 +1,6 @@
 # Notes
 
 ## Open questions
-- **How soon must an ink be flashed?** SPEC.md only says that some inks need flashing. Here such an
-  ink is flashed before *any* other ink is printed, since any screen would pick it up while it's
-  wet. So two inks never share a flash, and an ink that's printed last is still flashed. If the
-  flash only had to come before the inks that are ordered after it, many crowded jobs would take fewer
-  revolutions. With 5 stations, 1 dryer, `flash: a, b` and `order: a, b < c`, it would be 1 and not 2.
-- **Are there stations for loading and unloading?** SPEC.md names none. Here a shirt goes on just
-  before station 1 and comes off just after the last station, and any station may hold a screen or
-  a dryer.
-- **Can an ink be printed twice?** Here each ink has one screen and is printed once. For
-  print-flash-print, list two inks, which take two screens.
 - **Should an ink's name be refused if it looks like a slip?** Here a name may have a `#` or a colon.
   So `inks: white, red # top, wet on wet` is planned with three screens, and `inks: white, red
   flash: white`, run together on one line, with no flash. Only the names on the sheet show it.
@@ -20,8 +10,9 @@
   two ways. They could be reported as an ink that's listed twice.
 
 ## Rules that must always hold
-1. Every ink is printed once, and never before an ink that has to go under it.
-2. An ink that needs flashing is flashed before anything else is printed on the shirt.
+1. Every ink has one screen and is printed once, and never before an ink that has to go under it.
+2. An ink that needs flashing is flashed before any other ink is printed, since any screen would
+   pick it up wet. It's flashed even if it's last.
 3. A shirt is never printed at the stop right after a flash, even from one revolution into the next.
 4. The layout fits my press: one thing at each station for the whole job, and no more stations or
    dryers than I have.
@@ -30,6 +21,9 @@
 7. A mistake in my job file is pointed out, and never guessed at.
 
 ## Other rules
+- A shirt goes on just before station 1 and comes off just after the last station, so any station
+  may hold a screen or a dryer.
+- Two inks never share a flash. For print-flash-print, list two inks, which take two screens.
 - If a job can't fit for several reasons, only the first is given: a circle in the ink order, then no
   dryer, then too few stations. Likewise, only one mistake in a job file is reported at a time.
 - If several flashed inks could be moved to the end to save a revolution, it's the last listed one.
