@@ -55,6 +55,18 @@ test "a job file that's wrong or unreadable exits with 2" with scenarios {
   })
 }
 
+fn run_on_six_stations(lines: Str) -> CommandResult {
+  run_command("", input: "stations: 6\ndryers: 1\n{lines}\n")
+}
+
+test "two lines that are run together are pointed out" with scenarios {
+  reason = "can't name an ink, since it has a colon: put each key on a line of its own"
+  with_tool(() => {
+    expect run_on_six_stations("inks: white, red flash: white")
+      == failure(2, "line 3: \"red flash: white\" {reason}")
+  })
+}
+
 test "a control character in the job file doesn't reach the terminal" with scenarios {
   with_tool(() => {
     refused = run_command("", input: job_text + "inks: \u{1b}[2J")
