@@ -110,6 +110,24 @@ test "a mistake is reported with its line, whatever is around it" (drawn: List<L
   }
 }
 
+fn has_key(text: Str) -> Bool { text.has(':') and not unicode.trim(text).starts_with("#") }
+
+// Adds the tail to each line that has a key, in turn.
+fn expect_refused_on_each_line(texts: [Text], tail: Str) {
+  for at, text in texts {
+    if not has_key(text) { continue }
+    slipped = file_text(texts[..at] + ["{text}{tail}"] + texts[at + 1..])
+    expect parse(slipped) fails mistake and mistake.line == at + 1
+  }
+}
+
+test "a line that has another run into it is refused, whatever their keys" (drawn: List<Line>) {
+  texts = line_texts(listing_each_once(drawn), 8, 1)
+  for next in ["stations:8", "dryers: 1", "inks: gold", "flash: red", "flash:", "order: red < #9"] {
+    expect_refused_on_each_line(texts, padded(next))
+  }
+}
+
 // In Unicode, white space that doesn't move along the line starts a new one.
 fn starts_new_line(c: Char) -> Bool {
   c.is_space() and c != '\t' and unicode.category(c) != :space_separator

@@ -44,6 +44,11 @@ pub fn parse(text: Str) -> Job {
 
   claim if succeeds { result.inks.all_distinct(ink => ink.name) }
 
+  // No slip passes for an ink's name.
+  claim if succeeds {
+    every ink in result.inks { not has_stray_colon(ink.name) }
+  }
+
   entries = read_entries(text)
 
   // The inks are read first, so that a line may name one that's listed below it.
@@ -181,6 +186,15 @@ fn read_names(list: Str) -> List<Str> {
 
   names
 }
+
+// A colon belongs in a name only between two digits, as in "mix 3:1".
+fn has_stray_colon(name: Str) -> Bool {
+  any at in 0..name.size {
+    name[at] == ':' and not (has_digit_at(name, at - 1) and has_digit_at(name, at + 1))
+  }
+}
+
+fn has_digit_at(name: Str, at: Int) -> Bool { name.get(at) is some(byte) and byte.is_digit() }
 
 pub fn Problem.message(self) -> Text {
   match self {
