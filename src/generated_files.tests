@@ -11,7 +11,7 @@ table Name | text: Str {
   longer   | "red 2"
   numbered | "Blue #2"
   hashed   | "#9"
-  keyed    | "flash: red"
+  keyed    | "flash 3:1"
   accented | "café crème"
 }
 
@@ -110,6 +110,9 @@ test "a mistake is reported with its line, whatever is around it" (drawn: List<L
   }
 }
 
+// These tests read the whole file again for each of its lines.
+type FewLines = List<Line> where it.size <= 12
+
 fn has_key(text: Str) -> Bool { text.has(':') and not unicode.trim(text).starts_with("#") }
 
 // Adds the tail to each line that has a key, in turn.
@@ -121,7 +124,7 @@ fn expect_refused_on_each_line(texts: [Text], tail: Str) {
   }
 }
 
-test "a line that has another run into it is refused, whatever their keys" (drawn: List<Line>) {
+test "a line that has another run into it is refused, whatever their keys" (drawn: FewLines) {
   texts = line_texts(listing_each_once(drawn), 8, 1)
   for next in ["stations:8", "dryers: 1", "inks: gold", "flash: red", "flash:", "order: red < #9"] {
     expect_refused_on_each_line(texts, padded(next))

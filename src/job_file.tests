@@ -57,6 +57,35 @@ test "a mistake is reported with its line" {
   }
 }
 
+// Tries the name on an inks line, on a flash line and at each end of an order.
+fn expect_bad_name(name: Str, problem: Problem) {
+  for line in ["inks: b, {name}", "flash: {name}, a", "order: {name} < a", "order: a < {name}"] {
+    expect mistake_in("{press}inks: a\n{line}") == Mistake { line: 4, problem }
+  }
+}
+
+fn expect_good_name(name: Str) {
+  job = parse("{press}inks: {name}, a\nflash: {name}\norder: {name} < a")
+  expect job.inks == [Ink { name, needs_flash: true }, Ink { name: "a", after: [0] }]
+}
+
+test "a colon in a name needs a digit on each side" {
+  for name in ["mix 3:1", "0:9", "9:0", "1:2:3", "é10:20é"] { expect_good_name(name) }
+  for name in [":", "3:", ":1", "a:1", "3:a", "3 :1", "3: 1", "3::1", "3:1 b:c", "٣:1", "3:１"] {
+    expect_bad_name(name, :colon_in_name(name))
+  }
+}
+
+test "a name with several faults is reported for the first in rank, wherever they stand" {
+  cases: List<(Str, Problem)> = [
+    ("red order: a < b", :bad_name("red order: a < b")),
+    ("red flash:\ta", :bad_name("red flash:\ta")),
+  ]
+  for (name, problem) in cases {
+    expect mistake_in("{press}inks: {name}") == Mistake { line: 3, problem }
+  }
+}
+
 test "a line that an editor may show as two is refused, so that its second half isn't lost" {
   split = each("\r", "\u{b}", "\u{c}", "\u{85}", "\u{2028}", "\u{2029}")
   first_half = each("# A note.", "inks: b,")
