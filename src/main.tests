@@ -67,6 +67,16 @@ test "two lines that are run together are pointed out" with scenarios {
   })
 }
 
+test "a note at the end of a line is pointed out" with scenarios {
+  reason = "can't name an ink, since it has a #: put a comment on a line of its own"
+  with_tool(() => {
+    expect run_on_six_stations("inks: white, red # top, wet on wet")
+      == failure(2, "line 3: \"red # top\" {reason}")
+    expect run_on_six_stations("inks: white, red\nflash: white #note: 8 seconds")
+      == failure(2, "line 4: \"white #note: 8 seconds\" {reason}")
+  })
+}
+
 test "a control character in the job file doesn't reach the terminal" with scenarios {
   with_tool(() => {
     refused = run_command("", input: job_text + "inks: \u{1b}[2J")
