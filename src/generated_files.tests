@@ -131,6 +131,13 @@ test "a line that has another run into it is refused, whatever their keys" (draw
   }
 }
 
+test "a line that ends in a note is refused, whatever its key" (drawn: FewLines, about: Group) {
+  texts = line_texts(listing_each_once(drawn), 8, 1)
+  for note in ["#", "#top", "# 2 coats", "##2", "# {group_text(about)}"] {
+    expect_refused_on_each_line(texts, padded(note))
+  }
+}
+
 // In Unicode, white space that doesn't move along the line starts a new one.
 fn starts_new_line(c: Char) -> Bool {
   c.is_space() and c != '\t' and unicode.category(c) != :space_separator

@@ -48,7 +48,9 @@ pub fn parse(text: Str) -> Job {
 
   // No slip passes for an ink's name.
   claim if succeeds {
-    every ink in result.inks { not has_stray_colon(ink.name) }
+    every ink in result.inks {
+      not has_stray_hash(ink.name) and not has_stray_colon(ink.name)
+    }
   }
 
   entries = read_entries(text)
@@ -192,6 +194,11 @@ fn read_names(list: Str) -> List<Str> {
   }
 
   names
+}
+
+// A # belongs in a name only right before a digit, as in "Blue #2".
+fn has_stray_hash(name: Str) -> Bool {
+  any at in 0..name.size { name[at] == '#' and not has_digit_at(name, at + 1) }
 }
 
 // A colon belongs in a name only between two digits, as in "mix 3:1".
