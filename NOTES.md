@@ -1,10 +1,6 @@
 # Notes
 
 ## Open questions
-- **Should an ink's name be refused if it looks like a slip?** Here a name may have a `#` or a colon.
-  So `inks: white, red # top, wet on wet` is planned with three screens, and `inks: white, red
-  flash: white`, run together on one line, with no flash. Only the names on the sheet show it.
-  Refusing `# ` and `flash:` in a name would catch both, and still allow `Blue #2`.
 - **Are two names that look alike one ink?** Here they're compared exactly. So `inks: red, Red` takes
   two screens, and `flash: red` flashes only one. The same goes for `café` with its accent typed in
   two ways. They could be reported as an ink that's listed twice.
@@ -19,6 +15,8 @@
 5. No plan that keeps these rules takes fewer revolutions.
 6. A job is only refused if no plan exists, and I'm told why.
 7. A mistake in my job file is pointed out, and never guessed at.
+8. No sheet is printed if a name has a colon that isn't between two digits, or a `#` that isn't right
+   before a digit.
 
 ## Other rules
 - A shirt goes on just before station 1 and comes off just after the last station, so any station
@@ -30,7 +28,8 @@
 - A job with no inks is a mistake in the file, and so is a second `stations` or `dryers` line, an ink
   that's listed twice, or a control character in an ink's name. Repeating a flash or an order is
   harmless.
-- A `#` only starts a comment at the beginning of a line, so an ink can be named `Blue #2`.
+- If a name has several faults, a `<` or a control character is reported first, then a `#`, and then
+  a colon.
 - A job file is UTF-8, and may have a byte-order mark and Windows line endings. Any other line
   break inside a line, such as a lone CR, a vertical tab or a form feed, is a mistake, even in a
   comment.

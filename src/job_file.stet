@@ -18,6 +18,7 @@ pub type Problem =
   | no_inks
   | blank_name
   | bad_name(Text)
+  | hash_in_name(Text)
   | colon_in_name(Text)
   | repeated_ink(Text)
   | unknown_ink(Text)
@@ -36,7 +37,9 @@ type Draft {
 }
   claim every name, index in @indexes { index < @inks.size and @inks[index].name == name }
   claim every index, ink in @inks { @indexes.get(ink.name) == index }
-  claim every ink in @inks { not has_stray_colon(ink.name) }
+  claim every ink in @inks {
+    not has_stray_hash(ink.name) and not has_stray_colon(ink.name)
+  }
 
 pub fn parse(text: Str) -> Job {
   // No ink, flash or order in the file is lost, and each name stands for one ink.
@@ -181,7 +184,7 @@ fn read_names(list: Str) -> List<Str> {
   }
 
   claim if succeeds {
-    every name in result { not has_stray_colon(name) }
+    every name in result { not has_stray_hash(name) and not has_stray_colon(name) }
   }
 
   if unicode.trim(list).is_empty() { return [] }
@@ -190,6 +193,7 @@ fn read_names(list: Str) -> List<Str> {
   for name in names {
     if name.is_empty() { fail Problem.blank_name }
     if name.chars.any(c => c == '<' or c.is_unsafe_to_print()) { fail Problem.bad_name(name) }
+    if has_stray_hash(name) { fail Problem.hash_in_name(name) }
     if has_stray_colon(name) { fail Problem.colon_in_name(name) }
   }
 
@@ -222,6 +226,8 @@ pub fn Problem.message(self) -> Text {
     :no_inks => "the job has no inks: list them as in \"inks: white, red\""
     :blank_name => "an ink's name is missing"
     :bad_name(name) => "\"{name}\" can't name an ink, since it has a < or a control character"
+    :hash_in_name(name) =>
+      "\"{name}\" can't name an ink, since it has a #: put a comment on a line of its own"
     :colon_in_name(name) =>
       "\"{name}\" can't name an ink, since it has a colon: put each key on a line of its own"
     :repeated_ink(name) => "\"{name}\" is listed twice"

@@ -76,10 +76,21 @@ test "a colon in a name needs a digit on each side" {
   }
 }
 
+test "a # in a name needs a digit right after it" {
+  for name in ["Blue #2", "#0", "é#9é", "#1#2", "red #2 mesh", "#3:1"] { expect_good_name(name) }
+  for name in ["#", "2#", "#top", "red # 2", "##2", "#2 # top", "# top #2", "#٣", "#²"] {
+    expect_bad_name(name, :hash_in_name(name))
+  }
+}
+
 test "a name with several faults is reported for the first in rank, wherever they stand" {
   cases: List<(Str, Problem)> = [
     ("red order: a < b", :bad_name("red order: a < b")),
     ("red flash:\ta", :bad_name("red flash:\ta")),
+    ("red # a < b", :bad_name("red # a < b")),
+    ("red #\ttop", :bad_name("red #\ttop")),
+    ("red # note: top", :hash_in_name("red # note: top")),
+    ("red flash: a # top", :hash_in_name("red flash: a # top")),
   ]
   for (name, problem) in cases {
     expect mistake_in("{press}inks: {name}") == Mistake { line: 3, problem }
