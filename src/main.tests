@@ -77,6 +77,50 @@ test "a note at the end of a line is pointed out" with scenarios {
   })
 }
 
+test "one ink that's typed in two ways is pointed out" with scenarios {
+  with_tool(() => {
+    expect run_on_six_stations("inks: white, red\ninks: Red\nflash: red")
+      == failure(2, `line 4: "Red" is listed twice, first as "red"`)
+    expect run_on_six_stations("inks: caf\u{e9}, black, cafe\u{301}")
+      == failure(2, "line 3: \"cafe\u{301}\" is listed twice, first as \"caf\u{e9}\"")
+    expect run_on_six_stations("inks: white base, red, White  base")
+      == failure(2, `line 3: "White  base" is listed twice, first as "white base"`)
+    expect run_on_six_stations("inks: white, red\nflash: White")
+      == failure(2, `line 4: "White" isn't on an "inks:" line`)
+  })
+}
+
+test "names that only look like slips get their sheet" with scenarios {
+  lines = """
+    # Note: #1 press
+    inks: Blue #2, mix 3:1, rose, rosé
+    flash: Blue #2
+    order: Blue #2 < mix 3:1
+    """
+  stdout = """
+    1 revolution, with 4 screens and 1 dryer
+
+    Layout
+      1  screen: Blue #2
+      2  dryer
+      3  empty
+      4  screen: mix 3:1
+      5  screen: rose
+      6  screen: rosé
+
+    Revolution 1 (other stations idle)
+      1  print Blue #2
+      2  flash
+      4  print mix 3:1
+      5  print rose
+      6  print rosé
+
+    """
+  with_tool(() => {
+    expect run_on_six_stations(lines) == CommandResult { stdout }
+  })
+}
+
 test "a control character in the job file doesn't reach the terminal" with scenarios {
   with_tool(() => {
     refused = run_command("", input: job_text + "inks: \u{1b}[2J")
