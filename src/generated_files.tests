@@ -138,6 +138,66 @@ test "a line that ends in a note is refused, whatever its key" (drawn: FewLines,
   }
 }
 
+// These are all different inks, however alike they look.
+table Shade | text: Str {
+  plain     | "rose"
+  acute     | "rosé"
+  grave     | "rosè"
+  spaced    | "café au lait"
+  unspaced  | "café aulait"
+  stacked   | "đỏ đậm"
+  cyrillic  | "жёлтый"
+  numbered  | "red 2"
+  raised    | "red ²"
+}
+
+type Shades = List<Shade> where 1 <= it.size <= 10
+
+// One of the ways that someone might type it.
+fn Shade.typed(self) -> Text {
+  var typed = ""
+  for c in @text.chars {
+    if c == ' ' {
+      typed.add(sim.one_of([" ", "  ", "\u{a0}", "\u{2009}", " \u{3000} "]))
+    } else {
+      letter = "{sim.one_of([c, unicode.upper_char(c)])}"
+      typed.add(sim.one_of([unicode.nfc(letter), unicode.nfd(letter)]))
+    }
+  }
+
+  typed
+}
+
+test "a list is refused just if it has one ink twice, however each is typed" (shades: Shades) {
+  names = shades.map(shade => shade.typed())
+  var text = "stations: 8\ndryers: 1"
+  for at, name in names {
+    text.add(if at == 0 or Sim.below(2) == 0 { "\ninks: {name}" } else { ", {name}" })
+    if shades[..at].find(shades[at]) is some(first) {
+      first_as = if names[first] == name { "" } else { ", first as \"{names[first]}\"" }
+      expect parse(text) fails mistake
+        and mistake.line == text.lines().size
+        and mistake.problem.message() == "\"{name}\" is listed twice{first_as}"
+      return
+    }
+
+    expect parse(text).inks.map(ink => ink.name) == names[..at + 1]
+  }
+}
+
+test "a flash or an order has to spell its ink just as it's listed" (shade: Shade) {
+  (listed, named) = (shade.typed(), shade.typed())
+  for line in ["flash: {named}", "order: {named} < black", "order: black < {named}"] {
+    text = "stations: 8\ndryers: 1\ninks: {listed}, black\n{line}"
+    if named == listed {
+      expect parse(text).inks[0].name == listed
+    } else {
+      expect parse(text) fails mistake
+        and mistake == Mistake { line: 4, problem: :unknown_ink(named) }
+    }
+  }
+}
+
 // In Unicode, white space that doesn't move along the line starts a new one.
 fn starts_new_line(c: Char) -> Bool {
   c.is_space() and c != '\t' and unicode.category(c) != :space_separator

@@ -56,6 +56,9 @@ pub fn parse(text: Str) -> Job {
     }
   }
 
+  // No ink is listed twice, however it's typed.
+  claim if succeeds { result.inks.all_distinct(ink => plain_spelling(ink.name)) }
+
   entries = read_entries(text)
 
   // The inks are read first, so that a line may name one that's listed below it.
@@ -213,6 +216,10 @@ fn has_stray_colon(name: Str) -> Bool {
 }
 
 fn has_digit_at(name: Str, at: Int) -> Bool { name.get(at) is some(byte) and byte.is_digit() }
+
+// Two names are one ink if this is the same for both. It leaves out capitals, how an accent was
+// typed, and the amount and kind of white space between words.
+fn plain_spelling(name: Str) -> Text { unicode.name_key(unicode.words(name).join(" ")) }
 
 pub fn Problem.message(self) -> Text {
   match self {
