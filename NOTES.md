@@ -1,9 +1,10 @@
 # Notes
 
 ## Open questions
-- **Are two names that look alike one ink?** Here they're compared exactly. So `inks: red, Red` takes
-  two screens, and `flash: red` flashes only one. The same goes for `café` with its accent typed in
-  two ways. They could be reported as an ink that's listed twice.
+- **Which language's capitals?** Here names are compared by Unicode's default rules, whatever the
+  language. The capitals of `ß` are `SS`, so `weiß`, `WEISS` and `weiss` are all one ink, and a
+  ligature such as `ﬁ` likewise counts as its letters. `I` only goes with `i`, so the Turkish
+  `kırmızı` and `KIRMIZI` are two inks.
 
 ## Rules that must always hold
 1. Every ink has one screen and is printed once, and never before an ink that has to go under it.
@@ -17,6 +18,8 @@
 7. A mistake in my job file is pointed out, and never guessed at.
 8. No sheet is printed if a name has a colon that isn't between two digits, or a `#` that isn't right
    before a digit.
+9. No sheet is printed if an ink is listed twice, even with other capitals, other white space between
+   its words, or an accent typed another way.
 
 ## Other rules
 - A shirt goes on just before station 1 and comes off just after the last station, so any station
@@ -25,9 +28,9 @@
 - If a job can't fit for several reasons, only the first is given: a circle in the ink order, then no
   dryer, then too few stations. Likewise, only one mistake in a job file is reported at a time.
 - If several flashed inks could be moved to the end to save a revolution, it's the last listed one.
-- A job with no inks is a mistake in the file, and so is a second `stations` or `dryers` line, an ink
-  that's listed twice, or a control character in an ink's name. Repeating a flash or an order is
-  harmless.
+- A job with no inks is a mistake in the file, and so is a second `stations` or `dryers` line, or a
+  control character in an ink's name, such as a tab between its words. Repeating a flash or an order
+  is harmless.
 - If a name has several faults, a `<` or a control character is reported first, then a `#`, and then
   a colon.
 - A job file is UTF-8, and may have a byte-order mark and Windows line endings. Any other line

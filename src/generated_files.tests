@@ -7,7 +7,7 @@ import ./job_file { Mistake, Problem, parse }
 // Some of these differ only slightly, and some look like the file's own syntax.
 table Name | text: Str {
   red      | "red"
-  capital  | "Red"
+  capital  | "Réd"
   longer   | "red 2"
   numbered | "Blue #2"
   hashed   | "#9"
@@ -94,12 +94,13 @@ test "a mistake is reported with its line, whatever is around it" (drawn: List<L
     ("flash red", :no_colon),
     ("Flash: red", :unknown_key("Flash")),
     ("inks: gold, gold", :repeated_ink("gold")),
+    ("inks: gold, Gold", :respelled_ink("Gold", "gold")),
     ("flash: red, RED", :unknown_ink("RED")),
-    ("flash: red < Red", :bad_name("red < Red")),
-    ("order: red < Red, red  2 < #9", :unknown_ink("red  2")),
-    ("order: red, < Red", :blank_name),
-    ("order: red < Red <", :blank_name),
-    ("order: red, Red", :order_without_sign),
+    ("flash: red < Réd", :bad_name("red < Réd")),
+    ("order: red < Réd, red  2 < #9", :unknown_ink("red  2")),
+    ("order: red, < Réd", :blank_name),
+    ("order: red < Réd <", :blank_name),
+    ("order: red, Réd", :order_without_sign),
   ]
   good = line_texts(listing_each_once(drawn), 8, 1)
   for (bad, problem) in cases {

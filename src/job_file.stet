@@ -21,6 +21,7 @@ pub type Problem =
   | hash_in_name(Text)
   | colon_in_name(Text)
   | repeated_ink(Text)
+  | respelled_ink(name: Text, first: Text)
   | unknown_ink(Text)
   | order_without_sign
 
@@ -34,6 +35,7 @@ type Draft {
   dryers: DryerCount? = none,
   inks: List<Ink> = [],
   indexes: Map<Text, Size> = Map(),
+  listed_as: Map<Text, Text> = Map(),  // Each ink's name, by its plain spelling.
 }
   claim every name, index in @indexes { index < @inks.size and @inks[index].name == name }
   claim every index, ink in @inks { @indexes.get(ink.name) == index }
@@ -65,6 +67,7 @@ pub fn parse(text: Str) -> Job {
   var draft = Draft {}
   sorted = entries.sorted_by(entry => entry.key != :inks)
   for at, entry in sorted {
+    invariant draft.knows_spellings()
     invariant every done in sorted[..at] { keeps(draft.inks, done.key, done.value) }
 
     spec was = draft.inks
@@ -105,6 +108,7 @@ fn is_line_break(c: Char) -> Bool {
 }
 
 fn Draft.apply(edit self, entry: Entry) {
+  claim if succeeds and (old self).knows_spellings() { @knows_spellings() }
   claim if succeeds {
     extends(@inks, old @inks) and keeps(@inks, entry.key, entry.value)
   }
@@ -127,10 +131,15 @@ fn Draft.apply(edit self, entry: Entry) {
 }
 
 fn Draft.add_inks(edit self, list: Str) {
+  claim if succeeds and (old self).knows_spellings() { @knows_spellings() }
   claim if succeeds { extends(@inks, old @inks) and keeps(@inks, :inks, list) }
 
   for name in read_names(list) {
     if @indexes.has(name) { fail Problem.repeated_ink(name) }
+    plain = plain_spelling(name)
+    if @listed_as.get(plain) is some(first) { fail Problem.respelled_ink(name, first) }
+
+    @listed_as[plain] = name
     @indexes[name] = @inks.size
     @inks.push(Ink { name })
   }
@@ -238,6 +247,7 @@ pub fn Problem.message(self) -> Text {
     :colon_in_name(name) =>
       "\"{name}\" can't name an ink, since it has a colon: put each key on a line of its own"
     :repeated_ink(name) => "\"{name}\" is listed twice"
+    :respelled_ink(name, first) => "\"{name}\" is listed twice, first as \"{first}\""
     :unknown_ink(name) => "\"{name}\" isn't on an \"inks:\" line"
     :order_without_sign => "an order needs a < between its inks, as in \"white < red\""
   }

@@ -97,6 +97,20 @@ test "a name with several faults is reported for the first in rank, wherever the
   }
 }
 
+test "capitals are compared by Unicode's default rules" {
+  for (first, name) in [
+    ("weiß", "WEISS"),
+    ("weiß", "weiss"),
+    ("ﬁre", "fire"),
+    ("λευκός", "ΛΕΥΚΌΣ"),
+  ] {
+    expect mistake_in("{press}inks: {first}, {name}")
+      == Mistake { line: 3, problem: :respelled_ink(name, first) }
+  }
+
+  expect mistake_in("{press}inks: kırmızı, KIRMIZI") is none
+}
+
 test "a line that an editor may show as two is refused, so that its second half isn't lost" {
   split = each("\r", "\u{b}", "\u{c}", "\u{85}", "\u{2028}", "\u{2029}")
   first_half = each("# A note.", "inks: b,")

@@ -70,6 +70,11 @@ spec fn are_named(inks: [Ink], indexes: [Size], list: Str) -> Bool {
   }
 }
 
+// Whether each ink's plain spelling leads back to its own name, so that no two inks share one.
+spec fn Draft.knows_spellings(self) -> Bool {
+  every ink in @inks { @listed_as.get(plain_spelling(ink.name)) == ink.name }
+}
+
 // Whether these inks have all that the earlier ones had.
 spec fn extends(inks: [Ink], earlier: [Ink]) -> Bool {
   inks.size >= earlier.size and every at, was in earlier {

@@ -41,3 +41,10 @@ code=0
 { chain $most 1; echo "order: ink1 < ink$inks"; } | "$PROGRAM" 2> err || code=$?
 [ $code = 1 ]
 grep -q 'goes in a circle' err
+
+# The first ink is typed another way on the last line.
+code=0
+{ chain $most 1; echo "inks: INK1"; } | "$PROGRAM" > out 2> err || code=$?
+[ $code = 2 ]
+[ ! -s out ]
+grep -qF "line $((3 * inks + 2)): \"INK1\" is listed twice, first as \"ink1\"" err
