@@ -59,8 +59,20 @@ line, and 3 if the plan couldn't be written. A closed pipe, as after `| head`, e
 
 Lines may come in any order, and there may be several `inks`, `flash` and `order` lines. Several
 `inks` lines make one list, from the top down. Blank lines and lines that start with `#` are skipped.
-An ink's name may have spaces, but no comma or `<`, and has to be spelled the same way each time,
-capitals included.
+
+An ink's name may have spaces, but no comma or `<`. So that a slip doesn't pass for a name, it's also
+a mistake in the file to break one of these rules. A digit is 0 to 9.
+
+- A colon in a name needs a digit right before it and right after it, as in `mix 3:1`. That catches
+  two lines run together, as in `inks: white, red flash: white`.
+- A `#` in a name needs a digit right after it, as in `Blue #2`. That catches a note at the end of a
+  line, as in `inks: white, red # top`.
+- An ink is listed only once. Two names are one ink if they differ only in capitals, in whether an
+  accent was typed as one character or two, or in the amount or kind of white space between words.
+  `rose` and `rosé` are two inks.
+- `flash` and `order` lines spell a name exactly as it's listed, which is how the sheet shows it.
+
+No rule can catch every slip: `red #2 mesh` is still a name, and `grey` and `gray` are still two inks.
 
 ## How it chooses
 
@@ -77,6 +89,8 @@ with thousands of inks is planned at once. Among the plans that tie:
 **Proved,** for every job. A plan here prints each ink once and flashes just the inks that need it.
 - If a job file is accepted, its job has every ink, flash and order that the file gives, in groups
   and chains too. That job is the one that's planned.
+- No ink of an accepted job has a stray colon or `#` in its name, and no two are one ink typed in two
+  ways. Which colons and `#`s count as stray, and which names count as one ink, is only tested.
 - The plan keeps these rules:
   - Every ink is printed once, after the inks that have to go before it.
   - An ink that needs flashing is flashed before the next one is printed.
@@ -99,6 +113,8 @@ check is proved to pass, so it only matters to a build that was made without the
 - The rest of reading a job file: that a good file is accepted, its station and dryer counts, the
   order of its list of inks, that nothing is added to the job, and the mistakes that are reported.
   Files are generated with groups, chains, odd names and lines in any order.
+- That the rules for names catch the slips above, and allow other names. Generated files have lines
+  run together, notes at the ends of lines, and inks typed with any capitals, accents and spaces.
 - That no line is hidden behind a stray line break, since the proof only ends a line at LF or CR LF.
   Each of Unicode's other line breaks is tried in generated files.
 - That the rules are SPEC.md's, and that an extra flash never helps: small jobs are compared with a
