@@ -73,6 +73,7 @@ a mistake in the file to break one of these rules. A digit is 0 to 9.
 - `flash` and `order` lines spell a name exactly as it's listed, which is how the sheet shows it.
 
 No rule can catch every slip: `red #2 mesh` is still a name, and `grey` and `gray` are still two inks.
+A line that's run into the end of a comment line is skipped with it.
 
 ## How it chooses
 
