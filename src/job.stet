@@ -2,11 +2,13 @@
 
 pub type StationCount = Int where it >= 1
 pub type DryerCount = Int where it >= 0
+pub type CoatCount = Int where 1 <= it <= 9
 
 pub data Ink {
   name: Text,
-  needs_flash: Bool = false,
-  after: List<Size> = [],  // The inks that have to go down before this one.
+  coats: CoatCount = 1,
+  needs_flash: Bool = false,  // Whether its last coat is flashed. The others always are.
+  after: List<Size> = [],     // The inks that have to go down before this one.
 }
 
 pub data Job { stations: StationCount, dryers: DryerCount, inks: List<Ink> }

@@ -5,8 +5,17 @@ import ./job { Job }
 // One stop on a shirt's trip. Revolutions and stations are numbered from 1.
 pub data Stop { revolution: Int, station: Int }
 
-// Where one ink is printed, and where it's then flashed. Its screen stays at `print.station`.
-pub data Step { ink: Size, print: Stop, flash: Stop? = none }
+// A coat that another of the same ink goes on top of, and so has to be flashed.
+pub data Undercoat { print: Stop, flash: Stop }
+
+// Where one ink goes down: first any undercoats, in turn, and then its last coat, at `print` and
+// `flash`. Its screen stays at `print.station`.
+pub data Step { ink: Size, undercoats: List<Undercoat> = [], print: Stop, flash: Stop? = none }
+
+// Where a coat is printed. They're counted from 0.
+pub fn Step.print_of(self, coat: Size) -> Stop {
+  if coat < @undercoats.size { @undercoats[coat].print } else { @print }
+}
 
 // The steps are in the order that a shirt meets them. A station that no step names for a revolution
 // is idle in it.
@@ -15,6 +24,11 @@ pub data Plan { revolutions: Int, dryer_stations: List<Int>, steps: List<Step> }
 pub spec fn print_order(plan: Plan) -> [Size] { plan.steps.map(step => step.ink) }
 
 pub spec fn is_valid(job: Job, plan: Plan) -> Bool {
+  last_coats_are_valid(job, plan) and undercoats_are_valid(job, plan)
+}
+
+// These are all the rules for a job that has one coat of each ink.
+pub spec fn last_coats_are_valid(job: Job, plan: Plan) -> Bool {
   prints_each_ink_once(job, plan.steps)
     and keeps_ink_order(job, plan.steps)
     and flashes_as_required(job, plan.steps)
@@ -102,10 +116,44 @@ pub spec fn has_one_layout(job: Job, plan: Plan) -> Bool {
     }
 }
 
+pub spec fn undercoats_are_valid(job: Job, plan: Plan) -> Bool {
+  (every step in plan.steps { has_its_undercoats(job, plan, step) })
+    and every at in 1..plan.steps.size {
+      is_done_by(job, plan.steps[at - 1], plan.steps[at].print_of(0))
+    }
+}
+
+// The ink has as many coats as the job asks for, all from one screen. Each undercoat is flashed at
+// a dryer, and has cooled before the next coat lands on it.
+pub spec fn has_its_undercoats(job: Job, plan: Plan, step: Step) -> Bool {
+  step.ink < job.inks.size
+    and step.undercoats.size + 1 == job.inks[step.ink].coats
+    and every at, coat in step.undercoats {
+      coat.print.station == step.print.station
+        and is_on_trip(job, plan, coat.print)
+        and is_on_trip(job, plan, coat.flash)
+        and plan.dryer_stations.has(coat.flash.station)
+        and is_before(coat.print, coat.flash)
+        and has_cooled(job, coat.flash, step.print_of(at + 1))
+    }
+}
+
+pub spec fn has_cooled(job: Job, flash: Stop, stop: Stop) -> Bool {
+  is_before(flash, stop) and not is_right_after(job, flash, stop)
+}
+
+// Whether the ink's last coat is down by this stop, and has cooled if it's flashed.
+pub spec fn is_done_by(job: Job, step: Step, stop: Stop) -> Bool {
+  if step.flash is some(flash) { has_cooled(job, flash, stop) } else { is_before(step.print, stop) }
+}
+
 pub fn passes_check(job: Job, plan: Plan) -> Bool {
   claim result == is_valid(job, plan)
 
-  check_inks(job, plan.steps) and check_stops(job, plan) and check_layout(job, plan)
+  check_inks(job, plan.steps)
+    and check_stops(job, plan)
+    and check_layout(job, plan)
+    and check_undercoats(job, plan)
 }
 
 fn check_inks(job: Job, steps: [Step]) -> Bool {
@@ -180,9 +228,14 @@ fn Stop.precedes(self, other: Stop) -> Bool {
 // Whether the shirt has finished this step, and cooled, when it reaches `stop`.
 fn Step.is_ready_by(self, stop: Stop, job: Job) -> Bool {
   flash = @flash else return @print.precedes(stop)
-  if not flash.precedes(stop) { return false }
-  if flash.revolution == stop.revolution { return flash.station + 1 < stop.station }
-  flash.revolution + 1 < stop.revolution or flash.station < job.stations or stop.station > 1
+  flash.cools_by(stop, job)
+}
+
+// Whether a shirt that's flashed here can be printed at `stop`.
+pub fn Stop.cools_by(self, stop: Stop, job: Job) -> Bool {
+  if not @precedes(stop) { return false }
+  if @revolution == stop.revolution { return @station + 1 < stop.station }
+  @revolution + 1 < stop.revolution or @station < job.stations or stop.station > 1
 }
 
 fn check_layout(job: Job, plan: Plan) -> Bool {
@@ -202,4 +255,24 @@ fn check_layout(job: Job, plan: Plan) -> Bool {
 
   plan.dryer_stations.size <= job.dryers
     and plan.dryer_stations.all(station => 1 <= station <= job.stations)
+}
+
+fn check_undercoats(job: Job, plan: Plan) -> Bool {
+  proved require last_coats_are_valid(job, plan)
+  claim result == undercoats_are_valid(job, plan)
+
+  dryers = Set.of(plan.dryer_stations)
+  for at, step in plan.steps {
+    if step.undercoats.size + 1 != job.inks[step.ink].coats { return false }
+    for number, coat in step.undercoats {
+      if coat.print.station != step.print.station { return false }
+      if not coat.print.is_within(job, plan) or not coat.flash.is_within(job, plan) { return false }
+      if not dryers.has(coat.flash.station) or not coat.print.precedes(coat.flash) { return false }
+      if not coat.flash.cools_by(step.print_of(number + 1), job) { return false }
+    }
+
+    if at > 0 and not plan.steps[at - 1].is_ready_by(step.print_of(0), job) { return false }
+  }
+
+  true
 }

@@ -58,3 +58,35 @@ test "a layout that doesn't fit the press is rejected" {
   expect not accepts(two_step_plan(at(1, 1), at(1, 2), at(2, 2)))
   expect not accepts(two_step_plan(at(1, 1), at(1, 2), at(3, 4)))
 }
+
+// Red is printed at (1, 4) and flashed at (2, 1). Then white gets two coats, of which the last is
+// at (4, 2) and isn't flashed. Station 3 is empty, and station 5 has another dryer.
+fn accepts_under_white(undercoats: List<Undercoat>, last_coat: Stop = at(4, 2)) -> Bool {
+  inks: List<Ink> = [Ink { name: "red", needs_flash: true }, Ink { name: "white", coats: 2 }]
+  red = Step { ink: 0, print: at(1, 4), flash: at(2, 1) }
+  white = Step { ink: 1, undercoats, print: last_coat }
+  plan = Plan { revolutions: 5, dryer_stations: [1, 5], steps: [red, white] }
+  passes_check(Job { stations: 5, dryers: 2, inks }, plan)
+}
+
+fn coat(print: Stop, flash: Stop) -> Undercoat { Undercoat { print, flash } }
+
+test "an ink needs exactly its coats, from one screen" {
+  good = coat(at(3, 2), at(3, 5))
+  expect accepts_under_white([good])
+  expect not accepts_under_white([])
+  expect not accepts_under_white([good, coat(at(4, 2), at(4, 5))], last_coat: at(5, 2))
+  expect not accepts_under_white([coat(at(3, 3), at(3, 5))])
+}
+
+test "an undercoat has to be flashed at a dryer, and cool, before the next coat" {
+  expect not accepts_under_white([coat(at(3, 2), at(3, 3))])
+  expect not accepts_under_white([coat(at(3, 2), at(3, 1))])
+  expect not accepts_under_white([coat(at(3, 2), at(4, 5))])
+  expect not accepts_under_white([coat(at(3, 2), at(4, 1))])
+  expect accepts_under_white([coat(at(3, 2), at(4, 1))], last_coat: at(5, 2))
+}
+
+test "an ink's first coat waits until the ink before it is flashed and has cooled" {
+  expect not accepts_under_white([coat(each(at(1, 2), at(2, 2)), at(3, 5))])
+}
