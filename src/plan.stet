@@ -5,6 +5,10 @@ import ./job { Job }
 // One stop on a shirt's trip. Revolutions and stations are numbered from 1.
 pub data Stop { revolution: Int, station: Int }
 
+pub fn Stop.later_by(self, revolutions: Int) -> Stop {
+  Stop { ..self, revolution: @revolution + revolutions }
+}
+
 // A coat that another of the same ink goes on top of, and so has to be flashed.
 pub data Undercoat { print: Stop, flash: Stop }
 
