@@ -11,12 +11,17 @@ pub data Ink {
   after: List<Size> = [],     // The inks that have to go down before this one.
 }
 
+pub fn Ink.needs_dryer(self) -> Bool { @needs_flash or @coats > 1 }
+
 pub data Job { stations: StationCount, dryers: DryerCount, inks: List<Ink> }
   where inks.size > 0,
     every ink in inks {
       every earlier in ink.after { earlier < inks.size }
     }
 
+pub fn Job.has_extra_coats(self) -> Bool { @inks.any(ink => ink.coats > 1) }
+
+// The number of last coats that are flashed.
 pub fn Job.flash_count(self) -> Size { @inks.count(ink => ink.needs_flash) }
 
 // Whether the last ink of this print order needs flashing.

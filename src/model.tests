@@ -1,11 +1,18 @@
-// A slow planner, written from SPEC.md alone. It tries every layout, and on each one follows every
-// way that the stations could work or idle. It may flash when there's no need to.
+// A slow planner, written from SPEC.md and the rules for coats alone. It tries every layout, and on
+// each one follows every way that the stations could work or idle. It may flash when there's no
+// need to, or at a later dryer than the first.
 import ./job { Job }
 
 type Station = empty | dryer | screen(Size)
 
-// `printed` has a bit for each ink.
-type Shirt { printed: Int = 0, awaits_flash: Bool = false, is_hot: Bool = false }
+// `printed` has a bit for each ink that has all its coats. `begun` is an ink that has only some.
+type Shirt {
+  printed: Int = 0,
+  begun: Size? = none,
+  coats_down: Int = 0,
+  awaits_flash: Bool = false,
+  is_hot: Bool = false,
+}
 
 pub fn fewest_revolutions(job: Job) -> Int? {
   var ring = List.filled(job.stations, Station.empty)
@@ -54,19 +61,28 @@ fn after_stop(job: Job, shirts: [Shirt], station: Station) -> List<Shirt> {
   for shirt in shirts {
     next.push_unique(Shirt { ..shirt, is_hot: false })
     if station is :dryer {
-      next.push_unique(Shirt { printed: shirt.printed, is_hot: true })
+      next.push_unique(Shirt { ..shirt, awaits_flash: false, is_hot: true })
     }
 
     if station is :screen(ink) and can_print(job, shirt, ink) {
-      printed = shirt.printed | (1 << ink)
-      next.push_unique(Shirt { printed, awaits_flash: job.inks[ink].needs_flash })
+      next.push_unique(after_print(job, shirt, ink))
     }
   }
 
   next
 }
 
+fn after_print(job: Job, shirt: Shirt, ink: Size) -> Shirt {
+  coats_down = shirt.coats_down + 1
+  if coats_down < job.inks[ink].coats {
+    return Shirt { printed: shirt.printed, begun: ink, coats_down, awaits_flash: true }
+  }
+
+  Shirt { printed: shirt.printed | (1 << ink), awaits_flash: job.inks[ink].needs_flash }
+}
+
 fn can_print(job: Job, shirt: Shirt, ink: Size) -> Bool {
+  if shirt.begun is some(other) and other != ink { return false }
   if shirt.is_hot or shirt.awaits_flash or shirt.has(ink) { return false }
   job.inks[ink].after.all(earlier => shirt.has(earlier))
 }

@@ -1,9 +1,11 @@
 // Finds the plan with the fewest revolutions, or the reason that there's none.
 import ./budget
+import ./coats
 import ./ink_order
 import ./job { Job }
 import ./layout
 import ./lower_bound
+import ./one_dryer
 import ./plan { Plan, is_valid, passes_check, print_order }
 
 pub type Refusal =
@@ -47,11 +49,12 @@ pub fn best_plan(job: Job) -> Plan {
   // The reason that's given is true.
   claim if fails :order_loop(inks) { ink_order.is_circle(job, inks) }
   claim if fails :no_dryer {
-    job.dryers == 0 and any ink in job.inks { ink.needs_flash }
+    job.dryers == 0 and any ink in job.inks { ink.needs_flash or ink.coats > 1 }
   }
 
   claim if fails :too_few_stations(needed) {
-    job.stations < needed and needed == job.inks.size + Int(job.inks.any(ink => ink.needs_flash))
+    job.stations < needed
+      and needed == job.inks.size + Int(job.inks.any(ink => ink.needs_flash or ink.coats > 1))
   }
 
   // Every job gets a plan or a refusal. The exception is a count that would take 2^63 orders to
@@ -71,13 +74,26 @@ pub fn best_plan(job: Job) -> Plan {
     lower_bound.valid_plan_has_enough(job, other)
   }
 
-  var order = ink_order.as_listed(job) catch e { fail Refusal.order_loop(e.inks) }
-  needs_dryer = job.flash_count() > 0
+  order = ink_order.as_listed(job) catch e { fail Refusal.order_loop(e.inks) }
+  needs_dryer = job.inks.any(ink => ink.needs_dryer())
   if needs_dryer and job.dryers == 0 { fail Refusal.no_dryer }
 
+  needed = job.inks.size + Int(needs_dryer)
+  if job.stations < needed { fail Refusal.too_few_stations(needed) }
+
+  single = if one_dryer.suits(job) { one_dryer.arrange(job, order) } else { on_budget(job, order) }
+  found = coats.add_undercoats(job, single)
+
+  // This is proved to pass. It stays for builds that are made without the proofs.
+  if not passes_check(job, found) { panic("the plan failed its check") }
+
+  found
+}
+
+// The best plan for just the last coat of each ink.
+fn on_budget(job: Job, take order: List<Size>) -> Plan {
   finisher = ink_order.flashed_finisher(job)
-  best = budget.cheapest(job, finisher is not none)
-    else fail Refusal.too_few_stations(job.inks.size + Int(needs_dryer))
+  best = budget.cheapest(job, finisher is not none) else panic("the job fits")
 
   // The operator's order is only changed if that saves a revolution.
   var chosen = budget.cheapest(job, job.ends_on_flash(order))
@@ -89,10 +105,8 @@ pub fn best_plan(job: Job) -> Plan {
 
   found = layout.arrange(job, order, chosen)
 
-  // This is proved to pass. It stays for builds that are made without the proofs.
-  if not passes_check(job, found) or found.revolutions != best.revolutions {
-    panic("the plan failed its check")
-  }
+  // This is proved to pass too.
+  if found.revolutions != best.revolutions { panic("the plan failed its check") }
 
   found
 }

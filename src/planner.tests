@@ -64,3 +64,42 @@ test "a job with any order rules takes as many revolutions as a full search find
   job = Job { stations: inks.size + free_stations, dryers, inks }
   expect revolutions(job) == model.fewest_revolutions(job)
 }
+
+fn coated(coats: Int, needs_flash: Bool = false) -> Ink {
+  Ink { name: "coated", coats, needs_flash }
+}
+
+test "extra coats need a dryer and a station for it" {
+  inks: List<Ink> = [wet(), coated(2)]
+  expect best_plan(Job { stations: 2, dryers: 0, inks }) fails :no_dryer
+  expect best_plan(Job { stations: 2, dryers: 1, inks }) fails :too_few_stations(3)
+  expect best_plan(Job { stations: 9, dryers: 3, inks }).dryer_stations == [3]
+}
+
+test "on a full press, the screen right after the dryer is the first with the fewest coats" {
+  inks: List<Ink> = [coated(9), coated(3), coated(2), coated(2)]
+  found = best_plan(Job { stations: 5, dryers: 1, inks })
+  expect found.dryer_stations == [3] and found.revolutions == 1 + 12 + 1
+}
+
+// Each digit of `choice`, in base 6, gives an ink 1 to 3 coats, with a flash or without.
+fn coated_inks(count: Int, choice: Int) -> List<Ink> {
+  List.filled_by(count, ink => {
+    digit = choice / 6.pow(ink) % 6
+    coated(1 + digit / 2, needs_flash: digit % 2 == 1)
+  })
+}
+
+test "every small job with coats, in a fixed order, takes as many revolutions as a search finds" {
+  set_time_limit(120s)
+  count = each(1, 2, 3)
+  free_stations = each(0, 1, 2, 3)
+  for choice in 0..6.pow(count) {
+    var inks = coated_inks(count, choice)
+    for ink in 1..count { inks[ink].after.push(ink - 1) }
+    for dryers in 0..=free_stations {
+      job = Job { stations: count + free_stations, dryers, inks }
+      expect revolutions(job) == model.fewest_revolutions(job)
+    }
+  }
+}

@@ -74,7 +74,7 @@ pub fn explanation(job: Job, refusal: Refusal) -> Text {
       "its ink order goes in a circle: {names.join(" < ")}"
     }
     :no_dryer => {
-      names = job.inks.filter(ink => ink.needs_flash).map(ink => ink.name)
+      names = job.inks.filter(ink => ink.needs_dryer()).map(ink => ink.name)
       "there's no dryer to flash {names.join(", ")}"
     }
     :too_few_stations(needed) => {
