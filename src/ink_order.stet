@@ -193,13 +193,16 @@ pub spec fn can_end_on_flash(job: Job) -> Bool {
 
 // The last listed ink that needs flashing and that no ink has to follow. A job that ends with such
 // an ink doesn't have to cool after its last flash.
-pub fn flashed_finisher(job: Job) -> Size? {
-  claim (result is not none) == can_end_on_flash(job)
-  claim if result is some(last) { is_flashed_finisher(job, last) }
+pub fn flashed_finisher(job: Job, other_than: Size? = none) -> Size? {
+  claim if other_than is none { (result is not none) == can_end_on_flash(job) }
+  claim if result is some(last) { is_flashed_finisher(job, last) and other_than != last }
+  claim if result is none {
+    every last in 0..job.inks.size { other_than == last or not is_flashed_finisher(job, last) }
+  }
 
   covered = Set.of(job.inks.flat_map(ink => ink.after))
   for index, ink in reverse job.inks {
-    if ink.needs_flash and not covered.has(index) { return index }
+    if ink.needs_flash and not covered.has(index) and other_than != index { return index }
   }
 
   none
@@ -216,5 +219,21 @@ pub fn ending_with(job: Job, order: [Size], last: Size) -> List<Size> {
   var moved = copy order
   moved.remove(at)
   moved.push(last)
+  moved
+}
+
+// The same order, but with `first` moved to the start.
+pub fn starting_with(job: Job, order: [Size], first: Size) -> List<Size> {
+  proved require is_print_order(job, order)
+  proved require first < job.inks.size and job.inks[first].after.is_empty()
+  claim is_print_order(job, result) and result[0] == first
+  claim order.last() == first or result.last() == order.last()
+  claim never panics
+
+  proof pigeonhole_in_range(order, ink => ink, 0, job.inks.size)
+  at = order.find(first) else panic("every ink is in the order")
+  var moved = copy order
+  moved.remove(at)
+  moved.insert(0, first)
   moved
 }

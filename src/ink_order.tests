@@ -54,4 +54,5 @@ test "a loop names just the inks that are in it" {
 test "a job can only end on a flashed ink that nothing follows" {
   expect flashed_finisher(job_of([flashed(), flashed(), flashed(), wet([2])])) == 1
   expect flashed_finisher(job_of([flashed(), wet([0])])) is none
+  expect flashed_finisher(job_of([flashed(), flashed(), wet()]), other_than: 1) == 0
 }

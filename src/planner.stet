@@ -81,7 +81,12 @@ pub fn best_plan(job: Job) -> Plan {
   needed = job.inks.size + Int(needs_dryer)
   if job.stations < needed { fail Refusal.too_few_stations(needed) }
 
-  single = if one_dryer.suits(job) { one_dryer.arrange(job, order) } else { on_budget(job, order) }
+  single = if one_dryer.suits(job) {
+    one_dryer.arrange(job, one_dryer.best_order(job, order))
+  } else {
+    on_budget(job, order)
+  }
+
   found = coats.add_undercoats(job, single)
 
   // This is proved to pass. It stays for builds that are made without the proofs.

@@ -103,3 +103,37 @@ test "every small job with coats, in a fixed order, takes as many revolutions as
     }
   }
 }
+
+fn order_on_full_press(inks: List<Ink>) -> List<Size> {
+  order_of(Job { stations: inks.size + 1, dryers: 1, inks })
+}
+
+test "an ink with the fewest coats is moved to the start only if that saves a revolution" {
+  white = coated(2, needs_flash: true)
+  expect order_on_full_press([coated(3), wet(), wet(), white]) == [1, 0, 2, 3]
+  expect order_on_full_press([white, white, coated(3), wet()]) == [3, 0, 2, 1]
+  expect order_on_full_press([wet(), white, white]) == [0, 1, 2]
+  expect order_on_full_press([coated(3), wet([0]), white]) == [0, 1, 2]
+  expect order_on_full_press([coated(3), wet()]) == [0, 1]
+  expect order_of(Job { stations: 5, dryers: 1, inks: [coated(3), wet(), white] }) == [0, 1, 2]
+}
+
+test "if only the last flashed ink can start, an earlier one finishes" {
+  expect order_on_full_press([coated(2, needs_flash: true), coated(2), flashed()]) == [2, 1, 0]
+  expect order_on_full_press([coated(2), flashed()]) == [0, 1]
+}
+
+// Each bit of `rules` puts one ink before another.
+test "every job of three inks with coats on a full press takes as many revolutions as a search finds" {
+  set_time_limit(120s)
+  rules = each(0..64)
+  for choice in 0..6.pow(3) {
+    var inks = coated_inks(3, choice)
+    for bit, (earlier, later) in [(0, 1), (0, 2), (1, 0), (1, 2), (2, 0), (2, 1)] {
+      if (rules & (1 << bit)) != 0 { inks[later].after.push(earlier) }
+    }
+
+    job = Job { stations: 4, dryers: 1, inks }
+    expect revolutions(job) == model.fewest_revolutions(job)
+  }
+}
