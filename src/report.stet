@@ -1,5 +1,5 @@
 // Words a plan, or the reason that there's none, for the operator.
-import ./job { Job }
+import ./job { Ink, Job }
 import ./plan { Plan, Stop, is_valid }
 import ./planner { Refusal }
 
@@ -20,7 +20,8 @@ pub fn setup_sheet(job: Job, plan: Plan) -> Text {
   var sheet = "{revolutions}, with {screens} and {dryers}\n"
   add_section(edit sheet, "Layout", layout, width)
   for index, rows in revolution_rows(job, plan) {
-    add_section(edit sheet, "Revolution {index + 1} (other stations idle)", rows, width)
+    idle = if rows.is_empty() { "all" } else { "other" }
+    add_section(edit sheet, "Revolution {index + 1} ({idle} stations idle)", rows, width)
   }
 
   sheet
@@ -56,11 +57,21 @@ fn revolution_rows(job: Job, plan: Plan) -> List<List<Row>> {
 
   var revolutions = List.filled(plan.revolutions, List<Row>())
   for step in plan.steps {
-    add_work(edit revolutions, step.print, "print {job.inks[step.ink].name}")
+    ink = job.inks[step.ink]
+    for at, coat in step.undercoats {
+      add_work(edit revolutions, coat.print, print_text(ink, at + 1))
+      add_work(edit revolutions, coat.flash, "flash")
+    }
+
+    add_work(edit revolutions, step.print, print_text(ink, ink.coats))
     if step.flash is some(flash) { add_work(edit revolutions, flash, "flash") }
   }
 
   revolutions
+}
+
+fn print_text(ink: Ink, coat: Int) -> Text {
+  if ink.coats == 1 { "print {ink.name}" } else { "print {ink.name} (coat {coat} of {ink.coats})" }
 }
 
 inline fn add_work(edit revolutions: List<List<Row>>, stop: Stop, take text: Text) {

@@ -46,3 +46,24 @@ test "a loop is shown as the job file would write it" {
     == "its ink order goes in a circle: b < c < d < b"
   expect report_for(press + "order: c < c") == "its ink order goes in a circle: c < c"
 }
+
+test "the sheet numbers an ink's coats, and shows a revolution in which nothing works" {
+  job = Job { stations: 2, dryers: 1, inks: [Ink { name: "white", coats: 2 }] }
+  expect setup_sheet(job, planner.best_plan(job)) == """
+    3 revolutions, with 1 screen and 1 dryer
+
+    Layout
+      1  screen: white
+      2  dryer
+
+    Revolution 1 (other stations idle)
+      1  print white (coat 1 of 2)
+      2  flash
+
+    Revolution 2 (all stations idle)
+
+    Revolution 3 (other stations idle)
+      1  print white (coat 2 of 2)
+
+    """
+}
