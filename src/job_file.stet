@@ -1,6 +1,6 @@
 // Reads a job file. README.md describes the format.
 import unicode
-import ./job { DryerCount, Ink, Job, StationCount }
+import ./job { CoatCount, DryerCount, Ink, Job, StationCount }
 
 part job_file_proof
 
@@ -24,8 +24,10 @@ pub type Problem =
   | respelled_ink(name: Text, first: Text)
   | unknown_ink(Text)
   | order_without_sign
+  | bad_coats
+  | conflicting_coats(name: Text, first: CoatCount, second: CoatCount)
 
-pub type Key = stations | dryers | inks | flash | order
+pub type Key = stations | dryers | inks | coats | flash | order
 
 type Entry { line: Int, key: Key, value: Str }
 
@@ -36,6 +38,7 @@ type Draft {
   inks: List<Ink> = [],
   indexes: Map<Text, Size> = Map(),
   listed_as: Map<Text, Text> = Map(),  // Each ink's name, by its plain spelling.
+  has_coats_given: Set<Size> = Set(),  // The inks that a coats line has named.
 }
   claim every name, index in @indexes { index < @inks.size and @inks[index].name == name }
   claim every index, ink in @inks { @indexes.get(ink.name) == index }
@@ -125,6 +128,7 @@ fn Draft.apply(edit self, entry: Entry) {
       @dryers = DryerCount.of(count) else fail Problem.bad_dryer_count
     }
     :inks => @add_inks(entry.value)
+    :coats => @add_coats(entry.value)
     :flash => @add_flashes(entry.value)
     :order => @add_order(entry.value)
   }
@@ -142,6 +146,21 @@ fn Draft.add_inks(edit self, list: Str) {
     @listed_as[plain] = name
     @indexes[name] = @inks.size
     @inks.push(Ink { name })
+  }
+}
+
+fn Draft.add_coats(edit self, list: Str) {
+  if list.is_empty() { return }
+  for item in list.split(',') {
+    (coats, name) = read_coats(unicode.trim(item)) else fail Problem.bad_coats
+    check_name(name)
+    ink = @indexes.get(name) else fail Problem.unknown_ink(name)
+    if @has_coats_given.has(ink) and @inks[ink].coats != coats {
+      fail Problem.conflicting_coats(name, @inks[ink].coats, coats)
+    }
+
+    @has_coats_given.add(ink)
+    @inks[ink].coats = coats
   }
 }
 
@@ -202,14 +221,31 @@ fn read_names(list: Str) -> List<Str> {
   if unicode.trim(list).is_empty() { return [] }
 
   names = list.split(',').map(name => unicode.trim(name))
-  for name in names {
-    if name.is_empty() { fail Problem.blank_name }
-    if name.chars.any(c => c == '<' or c.is_unsafe_to_print()) { fail Problem.bad_name(name) }
-    if has_stray_hash(name) { fail Problem.hash_in_name(name) }
-    if has_stray_colon(name) { fail Problem.colon_in_name(name) }
-  }
+  for name in names { check_name(name) }
 
   names
+}
+
+// Reads the count and the name from a trimmed item, such as "2 of white".
+fn read_coats(item: Str) -> (CoatCount, Str)? {
+  digit = try item.get(0)
+  coats = try CoatCount.of(Int(try digit.to_digit(10)))
+  rest = try after_space(item[1..])
+  (coats, try after_space(try rest.strip_prefix("of")))
+}
+
+// What follows the white space that the text starts with, or none if it doesn't start with any.
+// The text mustn't end in white space.
+fn after_space(text: Str) -> Str? {
+  rest = unicode.trim(text)
+  if rest.size < text.size { rest } else { none }
+}
+
+fn check_name(name: Str) {
+  if name.is_empty() { fail Problem.blank_name }
+  if name.chars.any(c => c == '<' or c.is_unsafe_to_print()) { fail Problem.bad_name(name) }
+  if has_stray_hash(name) { fail Problem.hash_in_name(name) }
+  if has_stray_colon(name) { fail Problem.colon_in_name(name) }
 }
 
 // A # belongs in a name only right before a digit, as in "Blue #2".
@@ -234,7 +270,8 @@ pub fn Problem.message(self) -> Text {
   match self {
     :stray_line_break => "there's a line break inside this line: end each line with LF or CR LF"
     :no_colon => "expected a key, a colon and a value, as in \"stations: 8\""
-    :unknown_key(name) => "\"{name}\" isn't a key: use stations, dryers, inks, flash or order"
+    :unknown_key(name) =>
+      "\"{name}\" isn't a key: use stations, dryers, inks, coats, flash or order"
     :repeated_key(key) => "there's already a \"{key.name}:\" line"
     :missing_key(key) => "there's no \"{key.name}:\" line"
     :bad_station_count => "stations has to be a whole number, 1 or more"
@@ -250,5 +287,7 @@ pub fn Problem.message(self) -> Text {
     :respelled_ink(name, first) => "\"{name}\" is listed twice, first as \"{first}\""
     :unknown_ink(name) => "\"{name}\" isn't on an \"inks:\" line"
     :order_without_sign => "an order needs a < between its inks, as in \"white < red\""
+    :bad_coats => "give coats as in \"coats: 2 of white\", with a number from 1 to 9"
+    :conflicting_coats(name, first, second) => "\"{name}\" is given both {first} and {second} coats"
   }
 }

@@ -7,16 +7,17 @@ const sample = """
 
   inks: white base, orange, Blue #2
   inks: black
+  coats: 2 of white base, 9 of black
   flash: white base, Blue #2
   order: white base < orange, Blue #2 < black
   """
 
 test "every part of the format is read" {
   inks: List<Ink> = [
-    Ink { name: "white base", needs_flash: true },
+    Ink { name: "white base", coats: 2, needs_flash: true },
     Ink { name: "orange", after: [0] },
     Ink { name: "Blue #2", needs_flash: true, after: [0] },
-    Ink { name: "black", after: [1, 2] },
+    Ink { name: "black", coats: 9, after: [1, 2] },
   ]
   expect parse(sample) == Job { stations: 8, dryers: 1, inks }
 }
@@ -26,8 +27,8 @@ test "the order of lines, their endings, spacing and a byte-order mark don't mat
     == parse(press + "inks: a, b\nflash: a\norder: a < b\n")
 }
 
-test "flash and order may be left blank" {
-  expect parse(press + "inks: a\nflash:\norder:") == parse(press + "inks: a")
+test "coats, flash and order may be left blank" {
+  expect parse(press + "inks: a\ncoats:\nflash:\norder:") == parse(press + "inks: a")
 }
 
 fn mistake_in(text: Str) -> Mistake? {
@@ -45,6 +46,8 @@ test "a mistake is reported with its line" {
     ("inks: c < d", :bad_name("c < d")),
     ("inks: c\u{1b}[2J", :bad_name("c\u{1b}[2J")),
     ("inks: b", :repeated_ink("b")),
+    ("coats: 2 of A", :unknown_ink("A")),
+    ("coats: 2 of a < b", :bad_name("a < b")),
     ("flash: A", :unknown_ink("A")),
     ("order: a < c", :unknown_ink("c")),
     ("order: b > a", :unknown_ink("b > a")),
@@ -57,16 +60,50 @@ test "a mistake is reported with its line" {
   }
 }
 
-// Tries the name on an inks line, on a flash line and at each end of an order.
+test "coats may come before their ink, be repeated, and have any white space" {
+  lines = "coats:3\tof\u{a0} 2 of a ,1 of of\ninks: 2 of a, of, b\ncoats: 3 of 2 of a, 1 of of"
+  expect parse(press + lines).inks.map(ink => ink.coats) == [3, 1, 1]
+}
+
+test "an item of coats has to be a digit from 1 to 9, of, and a name" {
+  bad_counts = [
+    "0 of a", "10 of a", "02 of a", "+2 of a", "-1 of a", "two of a", "٢ of a", "2. of a",
+  ]
+  bad_words = [
+    "2of a", "2 ofa", "2 OF a", "2 a", "2 x a", "a", "of a", "2 of", "2 of ", "2", "é", "",
+  ]
+  for item in bad_counts[..] + bad_words {
+    for list in ["{item}, 2 of a", "2 of a, {item}"] {
+      expect mistake_in("{press}inks: a\ncoats: {list}") == Mistake { line: 4, problem: :bad_coats }
+    }
+  }
+}
+
+test "an ink can't be given two counts of coats" {
+  (first, second) = each((2, 3), (3, 2), (1, 2), (2, 1))
+  problem = Problem.conflicting_coats("a", first, second)
+  expect mistake_in("{press}inks: a\ncoats: {first} of a, {second} of a")
+    == Mistake { line: 4, problem }
+  expect mistake_in("{press}coats: {first} of a\ncoats: {second} of a\ninks: a")
+    == Mistake { line: 4, problem }
+}
+
+// Tries the name on an inks line, a coats line and a flash line, and at each end of an order.
 fn expect_bad_name(name: Str, problem: Problem) {
-  for line in ["inks: b, {name}", "flash: {name}, a", "order: {name} < a", "order: a < {name}"] {
+  for line in [
+    "inks: b, {name}",
+    "coats: 2 of {name}",
+    "flash: {name}, a",
+    "order: {name} < a",
+    "order: a < {name}",
+  ] {
     expect mistake_in("{press}inks: a\n{line}") == Mistake { line: 4, problem }
   }
 }
 
 fn expect_good_name(name: Str) {
-  job = parse("{press}inks: {name}, a\nflash: {name}\norder: {name} < a")
-  expect job.inks == [Ink { name, needs_flash: true }, Ink { name: "a", after: [0] }]
+  job = parse("{press}inks: {name}, a\ncoats: 2 of {name}\nflash: {name}\norder: {name} < a")
+  expect job.inks == [Ink { name, coats: 2, needs_flash: true }, Ink { name: "a", after: [0] }]
 }
 
 test "a colon in a name needs a digit on each side" {
@@ -134,7 +171,7 @@ test "stations, dryers and inks are required" {
 test Problem.message {
   :stray_line_break       => "there's a line break inside this line: end each line with LF or CR LF"
   :no_colon               => `expected a key, a colon and a value, as in "stations: 8"`
-  :unknown_key("ink")     => `"ink" isn't a key: use stations, dryers, inks, flash or order`
+  :unknown_key("ink")     => `"ink" isn't a key: use stations, dryers, inks, coats, flash or order`
   :repeated_key(:dryers)  => `there's already a "dryers:" line`
   :missing_key(:stations) => `there's no "stations:" line`
   :bad_station_count      => "stations has to be a whole number, 1 or more"

@@ -24,7 +24,7 @@ spec fn group_goes_before(inks: [Ink], first: Str, second: Str) -> Bool {
 // Whether these inks have all that a line with this key and value asks for.
 spec fn keeps(inks: [Ink], key: Key, value: Str) -> Bool {
   match key {
-    :stations | :dryers => true
+    :stations | :dryers | :coats => true
     :inks => every name: Text {
       if has_name(value, name) {
         any ink in inks { ink.name == name }

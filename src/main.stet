@@ -14,6 +14,7 @@ import ./report
 //     stations: 8
 //     dryers: 1
 //     inks: white, red, gold, black
+//     coats: 2 of white
 //     flash: white, gold
 //     order: white < red, gold < black
 data Options {
