@@ -121,6 +121,199 @@ test "names that only look like slips get their sheet" with scenarios {
   })
 }
 
+test "white goes down twice from one screen" with scenarios {
+  input = """
+    stations: 7
+    dryers: 1
+    coats: 2 of white base
+    inks: white base, red, gold, navy, black
+    flash: white base
+    order: white base < red, gold, navy < black
+    """
+  stdout = """
+    2 revolutions, with 5 screens and 1 dryer
+
+    Layout
+      1  screen: white base
+      2  dryer
+      3  empty
+      4  screen: red
+      5  screen: gold
+      6  screen: navy
+      7  screen: black
+
+    Revolution 1 (other stations idle)
+      1  print white base (coat 1 of 2)
+      2  flash
+
+    Revolution 2 (other stations idle)
+      1  print white base (coat 2 of 2)
+      2  flash
+      4  print red
+      5  print gold
+      6  print navy
+      7  print black
+
+    """
+  with_tool(() => {
+    expect run_command("", input: input) == CommandResult { stdout }
+  })
+}
+
+test "two inks each get two coats" with scenarios {
+  input = """
+    stations: 5
+    dryers: 2
+    inks: white, gold
+    flash: white, gold
+    coats: 2 of white, 2 of gold
+    order: white < gold
+    """
+  stdout = """
+    3 revolutions, with 2 screens and 2 dryers
+
+    Layout
+      1  screen: white
+      2  dryer
+      3  empty
+      4  screen: gold
+      5  dryer
+
+    Revolution 1 (other stations idle)
+      1  print white (coat 1 of 2)
+      2  flash
+
+    Revolution 2 (other stations idle)
+      1  print white (coat 2 of 2)
+      2  flash
+      4  print gold (coat 1 of 2)
+      5  flash
+
+    Revolution 3 (other stations idle)
+      4  print gold (coat 2 of 2)
+      5  flash
+
+    """
+  with_tool(() => {
+    expect run_command("", input: input) == CommandResult { stdout }
+  })
+}
+
+test "a last coat isn't flashed unless the job asks" with scenarios {
+  input = """
+    stations: 3
+    dryers: 1
+    inks: white, black
+    coats: 3 of white, 1 of black
+    order: white < black
+    """
+  stdout = """
+    3 revolutions, with 2 screens and 1 dryer
+
+    Layout
+      1  screen: white
+      2  dryer
+      3  screen: black
+
+    Revolution 1 (other stations idle)
+      1  print white (coat 1 of 3)
+      2  flash
+
+    Revolution 2 (other stations idle)
+      1  print white (coat 2 of 3)
+      2  flash
+
+    Revolution 3 (other stations idle)
+      1  print white (coat 3 of 3)
+      3  print black
+
+    """
+  with_tool(() => {
+    expect run_command("", input: input) == CommandResult { stdout }
+  })
+}
+
+test "an ink with one coat goes first if that saves a revolution" with scenarios {
+  input = """
+    stations: 3
+    dryers: 1
+    inks: white, red
+    flash: white
+    coats: 2 of white
+    """
+  stdout = """
+    2 revolutions, with 2 screens and 1 dryer
+
+    Layout
+      1  screen: red
+      2  screen: white
+      3  dryer
+
+    Revolution 1 (other stations idle)
+      1  print red
+      2  print white (coat 1 of 2)
+      3  flash
+
+    Revolution 2 (other stations idle)
+      2  print white (coat 2 of 2)
+      3  flash
+
+    """
+  with_tool(() => {
+    expect run_command("", input: input) == CommandResult { stdout }
+  })
+}
+
+test "a shirt goes right around to cool" with scenarios {
+  input = """
+    stations: 2
+    dryers: 1
+    inks: white
+    flash: white
+    coats: 2 of white
+    """
+  stdout = """
+    3 revolutions, with 1 screen and 1 dryer
+
+    Layout
+      1  screen: white
+      2  dryer
+
+    Revolution 1 (other stations idle)
+      1  print white (coat 1 of 2)
+      2  flash
+
+    Revolution 2 (all stations idle)
+
+    Revolution 3 (other stations idle)
+      1  print white (coat 2 of 2)
+      2  flash
+
+    """
+  with_tool(() => {
+    expect run_command("", input: input) == CommandResult { stdout }
+  })
+}
+
+test "extra coats are refused without a dryer or a station for it" with scenarios {
+  with_tool(() => {
+    expect run_command("", input: "stations: 6\ndryers: 0\ninks: white, red\ncoats: 2 of white\n")
+      == failure(1, "the job can't fit: there's no dryer to flash white")
+    short = "it needs 3 stations, for 2 screens and a dryer, and the press has 2"
+    expect run_command("", input: "stations: 2\ndryers: 1\ninks: white, red\ncoats: 2 of red\n")
+      == failure(1, "the job can't fit: {short}")
+  })
+}
+
+test "a mistake on a coats line is pointed out" with scenarios {
+  with_tool(() => {
+    expect run_on_six_stations("inks: white, red\ncoats: 2 of white\ncoats: 2 of red, 3 of white")
+      == failure(2, `line 5: "white" is given both 2 and 3 coats`)
+    expect run_on_six_stations("inks: white, red\ncoats: white twice")
+      == failure(2, `line 4: give coats as in "coats: 2 of white", with a number from 1 to 9`)
+  })
+}
+
 test "a control character in the job file doesn't reach the terminal" with scenarios {
   with_tool(() => {
     refused = run_command("", input: job_text + "inks: \u{1b}[2J")
