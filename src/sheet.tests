@@ -1,20 +1,29 @@
 // Reads what's printed as an operator would, and follows a sheet one stop at a time. It shares no
 // code with the planner's own check.
 import sim
-import ./job { Ink, Job }
+import ./job { CoatCount, Ink, Job }
 import ./job_file
 import ./model
 import ./planner
 import ./report
 
 // The job as the test wrote it. An ink's name is "ink" and its index.
-type Request { stations: Int, dryers: Int, flashes: List<Bool>, rules: List<(Int, Int)> }
+type Request {
+  stations: Int,
+  dryers: Int,
+  flashes: List<Bool>,
+  rules: List<(Int, Int)>,
+  coats: List<CoatCount> = [],  // An ink that's past the end of this isn't on a coats line.
+}
+
+fn Request.coats_of(self, ink: Int) -> CoatCount { @coats.get(ink) else 1 }
 
 fn Request.job_text(self) -> Text {
   var text = "stations: {@stations}\ndryers: {@dryers}\n"
   for ink, needs_flash in @flashes {
     text.add("inks: ink{ink}\n")
     if needs_flash { text.add("flash: ink{ink}\n") }
+    if @coats.get(ink) is some(count) { text.add("coats: {count} of ink{ink}\n") }
   }
 
   for (earlier, later) in @rules { text.add("order: ink{earlier} < ink{later}\n") }
@@ -23,7 +32,12 @@ fn Request.job_text(self) -> Text {
 
 // The job for the model, which doesn't go through the job file.
 fn Request.job(self) -> Job {
-  var inks = @flashes.map(needs_flash => Ink { name: "", needs_flash })
+  var inks = List.filled_by(@flashes.size, ink => Ink {
+    name: "",
+    coats: @coats_of(ink),
+    needs_flash: @flashes[ink],
+  })
+
   for (earlier, later) in @rules { inks[later].after.push(earlier) }
   Job { stations: @stations, dryers: @dryers, inks }
 }
@@ -75,28 +89,37 @@ fn expect_sheet_works(request: Request, sheet: Str) {
   screens = counted(ring.count(held => held.starts_with("screen: ")), "screen")
   dryers = counted(ring.count(held => held == "dryer"), "dryer")
   expect sections[0] == "{counted(sections.size - 2, "revolution")}, with {screens} and {dryers}"
-  for index, section in sections[2..] { expect section.starts_with("Revolution {index + 1} ") }
+  for index, section in sections[2..] {
+    idle = if section.lines().size == 1 { "all" } else { "other" }
+    expect section.lines()[0] == "Revolution {index + 1} ({idle} stations idle)"
+  }
+
   expect_no_spare_station(ring, sections[2..].map(section => read_section(section, ring.size)))
 
+  // `printed` has an ink once for each of its coats.
   var printed = List<Int>(), awaits_flash = false, is_hot = false
   for section in sections[2..] {
     for station, work in read_section(section, request.stations) {
+      expect (work == "flash") == (awaits_flash and ring[station] == "dryer")
       if work == "flash" {
-        expect ring[station] == "dryer"
         awaits_flash = false
       } else if work != "" {
-        ink = number(work.trim_prefix("print ink"))
+        ink = number(work.trim_prefix("print ink").cut(' ').0)
+        (coat, coats) = (printed.count(other => other == ink) + 1, request.coats_of(ink))
+        expect work == "print ink{ink}" + if coats > 1 { " (coat {coat} of {coats})" } else { "" }
+        expect coat == 1 or printed.last() == ink
         expect ring[station] == "screen: ink{ink}" and not is_hot and not awaits_flash
         expect request.rules.all(((earlier, later)) => later != ink or printed.has(earlier))
         printed.push(ink)
-        awaits_flash = request.flashes[ink]
+        awaits_flash = coat < coats or request.flashes[ink]
       }
 
       is_hot = work == "flash"
     }
   }
 
-  expect not awaits_flash and printed.sorted() == List.filled_by(request.flashes.size, ink => ink)
+  wanted = List.filled_by(request.flashes.size, ink => List.filled(request.coats_of(ink), ink))
+  expect not awaits_flash and printed.sorted() == wanted.flat_map(coats => coats)
 }
 
 type Positive = Int where 1 <= it <= 8
@@ -107,6 +130,7 @@ test "a shirt that follows the sheet is printed as the job file asks" (
   pairs: List<(u8, u8)>,
   free_stations: Positive,
   dryers: Positive,
+  coats: List<CoatCount>,
 ) {
   if inks.is_empty() { return }
   rules = pairs
@@ -119,13 +143,19 @@ test "a shirt that follows the sheet is printed as the job file asks" (
     rules,
   }
 
-  expect_sheet_works(request, request.answer())
+  coated = Request { ..request, coats }
+  for variant in [request, coated, Request { ..coated, stations: inks.size + 1 }] {
+    expect_sheet_works(variant, variant.answer())
+  }
 }
 
 type Few = Int where 0 <= it <= 3
 
 fn printed_inks(sheet: Str) -> List<Size> {
-  sheet.lines().filter_map(line => line.cut_text("print ink").1).map(ink => Size(number(ink)))
+  prints = sheet.lines().filter_map(line => line.cut_text("print ink").1)
+  var inks = prints.map(print => Size(number(print.cut(' ').0)))
+  inks.dedup()
+  inks
 }
 
 // The same job, with rules that leave just this order.
@@ -134,6 +164,22 @@ fn Request.in_order(self, order: [Size]) -> Request {
 }
 
 fn Request.fewest_revolutions(self) -> Int? { model.fewest_revolutions(@job()) }
+
+// README.md's rule for an order that saves a revolution.
+fn quicker_order(request: Request, listed: [Size], finishers: [Size]) -> List<Size> {
+  fewest = listed.map(ink => request.coats_of(ink)).min()
+  starters = listed.filter(
+    ink => request.coats_of(ink) == fewest and request.rules.all(rule => rule.1 != ink)
+  )
+  for last in reverse finishers.sorted() {
+    first = starters.first_where(ink => ink != last) else continue
+    is_full = request.stations == listed.size + 1
+    ahead: List<Size> = if is_full { [first] } else { [] }
+    return ahead + listed.filter(ink => not ahead.has(ink) and ink != last) + [last]
+  }
+
+  panic("only a flash at the end can save a revolution")
+}
 
 fn expect_tie_breaks(request: Request) {
   sheet = request.answer()
@@ -145,8 +191,7 @@ fn expect_tie_breaks(request: Request) {
   if request.in_order(order).fewest_revolutions() != revolutions {
     finishers =
       order.filter(ink => request.flashes[ink] and request.rules.all(rule => rule.0 != ink))
-    last = finishers.max() else panic("only a flash at the end can save a revolution")
-    order = order.filter(ink => ink != last) + [last]
+    order = quicker_order(request, order, finishers)
   }
 
   expect printed_inks(sheet) == order
@@ -178,6 +223,27 @@ test "ties are broken as README.md says, for every choice of flashes among three
   expect_tie_breaks(Request { stations: each(4..10), dryers: 3, flashes, rules })
 }
 
+type FewCoats = Int where 1 <= it <= 3
+
+test "ties are broken as README.md says in a job with coats, by a full search's count" (
+  inks: [(Bool, Few, FewCoats); 4],
+  pairs: List<(Few, Few)>,
+  more_stations: Few,
+  more_dryers: Few,
+) {
+  set_time_limit(120s)
+  full = Request {
+    stations: 5,
+    dryers: 1 + more_dryers,
+    flashes: inks.map(ink => ink.0),
+    rules: pairs.filter(((a, b)) => inks[a].1 < inks[b].1).map(((a, b)) => (Int(a), Int(b))),
+    coats: inks.map(ink => CoatCount(ink.2)),
+  }
+
+  expect_tie_breaks(full)
+  expect_tie_breaks(Request { ..full, stations: 5 + min(more_stations, 2) })
+}
+
 // Any job, which may have a loop, no dryer or too few stations.
 data Drawn { first: Bool, others: List<Bool>, pairs: List<(u8, u8)>, room: Few, dryers: Few }
 
@@ -200,7 +266,9 @@ fn expect_true_circle(request: Request, reason: Str) {
 
 fn expect_right_answer(request: Request) {
   answer = request.answer()
-  flashed = List.filled_by(request.flashes.size, ink => ink).filter(ink => request.flashes[ink])
+  flashed = List
+    .filled_by(request.flashes.size, ink => ink)
+    .filter(ink => request.flashes[ink] or request.coats_of(ink) > 1)
   screens = counted(request.flashes.size, "screen")
   needed = request.flashes.size + min(flashed.size, 1)
   if model.has_loop(request.job()) {
@@ -223,6 +291,25 @@ test "a refusal gives the first reason that's true of the job" (drawn: Drawn) {
   expect_right_answer(request)
   expect_right_answer(Request { ..request, rules: request.rules.filter(((a, b)) => a != b) })
   expect_right_answer(Request { ..request, rules: request.rules.filter(((a, b)) => a > b) })
+}
+
+test "a job with coats is refused for the first reason that's true of it" (
+  drawn: Drawn,
+  coats: List<CoatCount>,
+) {
+  request = Request { ..drawn.request(), coats }
+  expect_right_answer(request)
+  ordered = Request { ..request, rules: request.rules.filter(((a, b)) => a > b) }
+  expect_right_answer(ordered)
+  expect_right_answer(Request { ..ordered, flashes: ordered.flashes.map(_ => false) })
+}
+
+test "coats lines whose counts are all 1 don't change the answer" (drawn: Drawn) {
+  whole = drawn.request()
+  for request in [whole, Request { ..whole, rules: whole.rules.filter(((a, b)) => a > b) }] {
+    coats = request.flashes.map(_ => CoatCount(1))
+    expect Request { ..request, coats }.answer() == request.answer()
+  }
 }
 
 // Drawn rules seldom have a long loop as their only one.
