@@ -2,6 +2,7 @@
 // those lines, and never from its text.
 import sim
 import unicode
+import ./job { CoatCount }
 import ./job_file { Mistake, Problem, parse }
 
 // Some of these differ only slightly, and some look like the file's own syntax.
@@ -17,17 +18,34 @@ table Name | text: Str {
 
 type Group = List<Name> where 1 <= it.size <= 3
 type Chain = List<Group> where 2 <= it.size <= 4
-type Line = inks(List<Name>) | flash(Group) | order(Chain) | comment(Name) | blank
+type Counts = List<(CoatCount, Name)> where it.size <= 3
+type Line = inks(List<Name>) | coats(Counts) | flash(Group) | order(Chain) | comment(Name) | blank
 
 fn listed_names(lines: [Line]) -> List<Name> {
   lines.flat_map(line => if line is :inks(names) { copy names } else { [] })
 }
 
-// The same lines, changed so that every name is listed exactly once.
+// The first count of coats that the lines give for this ink.
+fn coats_of(lines: [Line], name: Name) -> CoatCount {
+  for line in lines {
+    if line is :coats(items) and items.first_where(item => item.1 == name) is some(item) {
+      return item.0
+    }
+  }
+
+  1
+}
+
+// The same lines, changed so that every name is listed exactly once, and has one count of coats.
 fn listing_each_once(take lines: List<Line>) -> List<Line> {
   var seen = Set<Name>()
   lines.insert(Sim.below(lines.size + 1), :inks(copy Name.all))
+  drawn = copy lines
   for edit line in lines {
+    if line is :coats(items) {
+      line = :coats(items.map(((_, name)) => (coats_of(drawn, name), name)))
+    }
+
     if edit line is :inks(names) { names.retain(name => seen.add(name)) }
   }
 
@@ -41,9 +59,16 @@ fn padded(text: Str) -> Text {
 
 fn group_text(names: [Name]) -> Text { names.map(name => padded(name.text)).join(",") }
 
+fn coats_text(count: Int, name: Name) -> Text {
+  gaps = [" ", "\t", "\u{a0} "]
+  padded("{count}{sim.one_of(gaps)}of{sim.one_of(gaps)}{name.text}")
+}
+
 fn Line.text(self) -> Text {
   match self {
     :inks(names) => "{padded("inks")}:{group_text(names)}"
+    :coats(items) =>
+      "{padded("coats")}:{items.map(((count, name)) => coats_text(count, name)).join(",")}"
     :flash(names) => "{padded("flash")}:{group_text(names)}"
     :order(chain) => "{padded("order")}:{chain.map(group => group_text(group)).join("<")}"
     :comment(name) => padded("# flash: {name.text}")
@@ -68,7 +93,7 @@ fn Line.puts_before(self, earlier: Name, later: Name) -> Bool {
   any at in 1..chain.size { chain[at - 1].has(earlier) and chain[at].has(later) }
 }
 
-test "a job has just the inks, flashes and orders that its file gives" (
+test "a job has just the inks, coats, flashes and orders that its file gives" (
   drawn: List<Line>,
   more_stations: u32,
   dryers: u32,
@@ -82,6 +107,7 @@ test "a job has just the inks, flashes and orders that its file gives" (
   for index, ink in job.inks {
     name = names[index]
     expect ink.name == name.text
+    expect ink.coats == coats_of(lines, name)
     expect ink.needs_flash == lines.any(line => line is :flash(group) and group.has(name))
     for other, earlier in names {
       expect ink.after.has(other) == lines.any(line => line.puts_before(earlier, name))
@@ -95,6 +121,8 @@ test "a mistake is reported with its line, whatever is around it" (drawn: List<L
     ("Flash: red", :unknown_key("Flash")),
     ("inks: gold, gold", :repeated_ink("gold")),
     ("inks: gold, Gold", :respelled_ink("Gold", "gold")),
+    ("coats: 2 red", :bad_coats),
+    ("coats: 2 of red  2", :unknown_ink("red  2")),
     ("flash: red, RED", :unknown_ink("RED")),
     ("flash: red < Réd", :bad_name("red < Réd")),
     ("order: red < Réd, red  2 < #9", :unknown_ink("red  2")),
@@ -127,7 +155,10 @@ fn expect_refused_on_each_line(texts: [Text], tail: Str) {
 
 test "a line that has another run into it is refused, whatever their keys" (drawn: FewLines) {
   texts = line_texts(listing_each_once(drawn), 8, 1)
-  for next in ["stations:8", "dryers: 1", "inks: gold", "flash: red", "flash:", "order: red < #9"] {
+  for next in [
+    "stations:8", "dryers: 1", "inks: gold", "coats:2 of red", "flash: red", "flash:",
+    "order: red < #9",
+  ] {
     expect_refused_on_each_line(texts, padded(next))
   }
 }
@@ -186,9 +217,16 @@ test "a list is refused just if it has one ink twice, however each is typed" (sh
   }
 }
 
-test "a flash or an order has to spell its ink just as it's listed" (shade: Shade) {
+test "a count of coats, a flash or an order has to spell its ink just as it's listed" (
+  shade: Shade,
+) {
   (listed, named) = (shade.typed(), shade.typed())
-  for line in ["flash: {named}", "order: {named} < black", "order: black < {named}"] {
+  for line in [
+    "coats: 2 of {named}",
+    "flash: {named}",
+    "order: {named} < black",
+    "order: black < {named}",
+  ] {
     text = "stations: 8\ndryers: 1\ninks: {listed}, black\n{line}"
     if named == listed {
       expect parse(text).inks[0].name == listed

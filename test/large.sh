@@ -26,6 +26,16 @@ expect_summary 100001 1 '100,000 revolutions, with 100,000 screens and 1 dryer'
 expect_summary 200000 100000 '2 revolutions, with 100,000 screens and 50,000 dryers'
 expect_summary $most $most '1 revolution, with 100,000 screens and 100,000 dryers'
 
+# The same job, with nine coats of each ink.
+expect_summary_with_coats() {
+  { chain "$1" "$2"; seq -f 'coats: 9 of ink%.0f' $inks; } | "$PROGRAM" > out
+  [ "$(head -n 1 out)" = "$3" ] || { echo "expected '$3', but got '$(head -n 1 out)'"; exit 1; }
+  [ "$(grep -c '  print ' out)" = $((9 * inks)) ]
+}
+
+expect_summary_with_coats 100001 1 '900,008 revolutions, with 100,000 screens and 1 dryer'
+expect_summary_with_coats $most $most '800,001 revolutions, with 100,000 screens and 100,000 dryers'
+
 # One ink pulls all the others ahead of it, and its order names them from last to first.
 awk -v most=$most -v inks=$inks 'BEGIN {
   print "stations: " most "\ndryers: 0\ninks: top"
