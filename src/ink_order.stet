@@ -1,5 +1,5 @@
 // Chooses the order in which the inks go down.
-import ./job { Job }
+import ./job { Job, undercoats_of }
 import ./plan { Plan, is_valid, must_follow }
 
 part ink_order_proof

@@ -118,3 +118,35 @@ proof fn some_ink_is_left(job: Job, taken: [Size]) {
     pigeonhole(range_list(0, job.inks.size), ink => ink, taken.map(ink => Int(ink)))
   }
 }
+
+// Putting the inks in order doesn't change how many undercoats there are.
+pub proof fn undercoats_are_counted(job: Job, order: [Size], end: Int) {
+  require is_print_order(job, order), 0 <= end <= job.inks.size
+  claim order.sum(ink => if ink < end { undercoats_of(job, ink) } else { 0 })
+    == job.inks[..end].sum(ink => ink.coats - 1)
+
+  if end > 0 {
+    undercoats_are_counted(job, order, end - 1)
+    pigeonhole_in_range(order, ink => ink, 0, job.inks.size)
+    if order.find(end - 1) is some(at) {
+      sum_differs_at(
+        order,
+        at,
+        ink => if ink < end { undercoats_of(job, ink) } else { 0 },
+        ink => if ink < end - 1 { undercoats_of(job, ink) } else { 0 },
+      )
+    }
+  }
+}
+
+// Putting the inks in order doesn't change how many are flashed.
+pub proof fn flashes_are_counted(job: Job, order: [Size], end: Int) {
+  require is_print_order(job, order), 0 <= end <= job.inks.size
+  claim order.count(ink => ink < end and job.inks[ink].needs_flash)
+    == job.inks[..end].count(ink => ink.needs_flash)
+
+  if end > 0 {
+    flashes_are_counted(job, order, end - 1)
+    pigeonhole_in_range(order, ink => ink, 0, job.inks.size)
+  }
+}

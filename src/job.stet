@@ -28,3 +28,10 @@ pub fn Job.flash_count(self) -> Size { @inks.count(ink => ink.needs_flash) }
 pub fn Job.ends_on_flash(self, order: [Size]) -> Bool {
   order.last() is some(last) and @inks[last].needs_flash
 }
+
+// The coats that this ink has under its last one.
+pub spec fn undercoats_of(job: Job, ink: Int) -> Int {
+  if 0 <= ink < job.inks.size { job.inks[ink].coats - 1 } else { 0 }
+}
+
+pub spec fn extra_coats(job: Job) -> Int { job.inks.sum(ink => ink.coats - 1) }

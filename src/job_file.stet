@@ -37,11 +37,14 @@ type Draft {
   dryers: DryerCount? = none,
   inks: List<Ink> = [],
   indexes: Map<Text, Size> = Map(),
-  listed_as: Map<Text, Text> = Map(),  // Each ink's name, by its plain spelling.
-  has_coats_given: Set<Size> = Set(),  // The inks that a coats line has named.
+  listed_as: Map<Text, Text> = Map(),   // Each ink's name, by its plain spelling.
+  coats: Map<Text, CoatCount> = Map(),  // The counts that have been given, by name.
 }
   claim every name, index in @indexes { index < @inks.size and @inks[index].name == name }
   claim every index, ink in @inks { @indexes.get(ink.name) == index }
+  claim every name, coats in @coats {
+    @indexes.get(name) is some(index) and @inks[index].coats == coats
+  }
   claim every ink in @inks {
     not has_stray_hash(ink.name) and not has_stray_colon(ink.name)
   }
@@ -53,6 +56,11 @@ pub fn parse(text: Str) -> Job {
   }
 
   claim if succeeds { result.inks.all_distinct(ink => ink.name) }
+
+  // An ink that's on a coats line has just that many coats.
+  claim if succeeds {
+    every line in text.trim_prefix("\u{feff}").lines() { keeps_coats(result.inks, line) }
+  }
 
   // No slip passes for an ink's name.
   claim if succeeds {
@@ -72,6 +80,9 @@ pub fn parse(text: Str) -> Job {
   for at, entry in sorted {
     invariant draft.knows_spellings()
     invariant every done in sorted[..at] { keeps(draft.inks, done.key, done.value) }
+    invariant every done in sorted[..at] {
+      done.key != :coats or has_counts(draft.coats, done.value)
+    }
 
     spec was = draft.inks
     draft.apply(entry) catch problem { fail Mistake { line: entry.line, problem } }
@@ -80,6 +91,7 @@ pub fn parse(text: Str) -> Job {
     }
   }
 
+  prove every entry in sorted { entry.key != :coats or has_coats(draft.inks, entry.value) }
   draft.finish() catch problem { fail Mistake { line: none, problem } }
 }
 
@@ -116,6 +128,9 @@ fn Draft.apply(edit self, entry: Entry) {
     extends(@inks, old @inks) and keeps(@inks, entry.key, entry.value)
   }
 
+  claim if succeeds { has_counts_of(@coats, old @coats) }
+  claim if succeeds and entry.key == :coats { has_counts(@coats, entry.value) }
+
   match entry.key {
     :stations => {
       if @stations is not none { fail Problem.repeated_key(:stations) }
@@ -150,16 +165,28 @@ fn Draft.add_inks(edit self, list: Str) {
 }
 
 fn Draft.add_coats(edit self, list: Str) {
+  claim if succeeds and (old self).knows_spellings() { @knows_spellings() }
+  claim if succeeds {
+    extends(@inks, old @inks) and has_counts_of(@coats, old @coats)
+  }
+
+  claim if succeeds { has_counts(@coats, list) }
+
   if list.is_empty() { return }
-  for item in list.split(',') {
-    (coats, name) = read_coats(unicode.trim(item)) else fail Problem.bad_coats
+  items = list.split(',').map(item => unicode.trim(item))
+  for at, item in items {
+    invariant if (old self).knows_spellings() { @knows_spellings() }
+    invariant extends(@inks, old @inks) and has_counts_of(@coats, old @coats)
+    invariant every done in items[..at] { has_count(@coats, done) }
+
+    (coats, name) = read_coats(item) else fail Problem.bad_coats
     check_name(name)
     ink = @indexes.get(name) else fail Problem.unknown_ink(name)
-    if @has_coats_given.has(ink) and @inks[ink].coats != coats {
-      fail Problem.conflicting_coats(name, @inks[ink].coats, coats)
+    if @coats.get(name) is some(first) and first != coats {
+      fail Problem.conflicting_coats(name, first, coats)
     }
 
-    @has_coats_given.add(ink)
+    @coats[name] = coats
     @inks[ink].coats = coats
   }
 }

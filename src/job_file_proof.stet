@@ -21,7 +21,8 @@ spec fn group_goes_before(inks: [Ink], first: Str, second: Str) -> Bool {
   }
 }
 
-// Whether these inks have all that a line with this key and value asks for.
+// Whether these inks have all that a line with this key and value asks for, as far as later lines
+// can only add to it. That leaves out coats.
 spec fn keeps(inks: [Ink], key: Key, value: Str) -> Bool {
   match key {
     :stations | :dryers | :coats => true
@@ -51,6 +52,32 @@ spec fn keeps_line(inks: [Ink], line: Str) -> Bool {
   if is_skipped(line) { return true }
   (before, some(after)) = unicode.trim(line).cut(':') else return false
   Key.from_name(unicode.trim(before)) is some(key) and keeps(inks, key, unicode.trim(after))
+}
+
+// Whether each item of a list such as "2 of a, 3 of b" names an ink that has that many coats.
+spec fn has_coats(inks: [Ink], list: Str) -> Bool {
+  list.is_empty() or every item in list.split(',') {
+    read_coats(unicode.trim(item)) is some((coats, name))
+      and any ink in inks { ink.name == name and ink.coats == coats }
+  }
+}
+
+spec fn keeps_coats(inks: [Ink], line: Str) -> Bool {
+  if is_skipped(line) { return true }
+  (before, some(after)) = unicode.trim(line).cut(':') else return false
+  Key.from_name(unicode.trim(before)) != Key.coats or has_coats(inks, unicode.trim(after))
+}
+
+spec fn has_count(counts: Map<Text, CoatCount>, item: Str) -> Bool {
+  read_coats(item) is some((coats, name)) and counts.get(name) == coats
+}
+
+spec fn has_counts(counts: Map<Text, CoatCount>, list: Str) -> Bool {
+  list.is_empty() or every item in list.split(',') { has_count(counts, unicode.trim(item)) }
+}
+
+spec fn has_counts_of(counts: Map<Text, CoatCount>, earlier: Map<Text, CoatCount>) -> Bool {
+  every name, coats in earlier { counts.get(name) == coats }
 }
 
 spec fn is_entered(entries: [Entry], line: Str) -> Bool {

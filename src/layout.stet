@@ -7,11 +7,12 @@
 // The first station of a bay can't print right after a flash. So it's either empty, or it belongs
 // to the bay's lead: a run that the shirt reaches when the dryer before it is idle.
 import ./budget { Budget, is_cheapest, is_enough }
-import ./ink_order { is_print_order }
+import ./coats { is_after_only_dryer, is_ready_for_undercoats }
+import ./ink_order { flashes_are_counted, is_print_order }
 import ./job { Job }
 import ./plan {
-  Plan, Step, Stop, cools_after_flashes, has_one_layout, is_before, is_right_after, is_valid,
-  moves_forward, print_order, stays_on_press,
+  Plan, Step, Stop, cools_after_flashes, has_one_layout, is_before, is_right_after,
+  last_coats_are_valid, flashes_at_once, moves_forward, print_order, stays_on_press,
 }
 
 part layout_proof
@@ -32,7 +33,12 @@ type Ring { dryers: Size, ends_on_flash: Bool }
 pub fn arrange(job: Job, order: [Size], budget: Budget) -> Plan {
   proved require is_print_order(job, order)
   proved require is_cheapest(job, job.ends_on_flash(order), budget)
-  claim is_valid(job, result)
+  claim last_coats_are_valid(job, result)
+  claim is_ready_for_undercoats(result)
+  claim if job.stations > job.inks.size + 1 {
+    every step in result.steps { not is_after_only_dryer(job, result, step) }
+  }
+
   claim result.revolutions == budget.revolutions and result.dryer_stations.size == budget.dryers
   claim print_order(result) == order
   claim never panics
@@ -41,6 +47,7 @@ pub fn arrange(job: Job, order: [Size], budget: Budget) -> Plan {
   flashes = order.map(ink => job.inks[ink].needs_flash)
   proof flashes_are_counted(job, order, job.inks.size)
   prove flashes_before(flashes, flashes.size) == job.flash_count()
+  proof cheapest_is_short(job, ring.ends_on_flash, budget)
   proof cheapest_can_be_spent(job, flashes, ring, budget)
   (places, bays) = assign_bays(flashes, ring, budget.idle_passes)
   proof ends_within_budget(job, flashes, ring, budget, places[places.size - 1].leg)
@@ -62,6 +69,7 @@ pub fn arrange(job: Job, order: [Size], budget: Budget) -> Plan {
 
   found = Plan { revolutions: budget.revolutions, dryer_stations, steps }
   proof layout_keeps_rules(job, found, flashes, ring, places, bays)
+  proof flashes_at_next_dryer(found, flashes, ring, places, bays)
   found
 }
 
@@ -75,6 +83,10 @@ fn assign_bays(flashes: [Bool], ring: Ring, idle_passes: Size) -> (List<Place>, 
     == flashes_before(flashes, flashes.size - 1) + idle_passes
   claim is_used(ring, result.0[flashes.size - 1].leg)
   claim room_for(result.1) == flashes.size + last_bay_of(ring) - idle_passes
+  claim if idle_passes == 0 {
+    every place in result.0 { place.leg.bay == 0 or not place.is_lead }
+  }
+
   claim never panics
 
   var bays = List.filled(ring.last_bay() + 1, Bay {}), idle_passes_left = idle_passes
@@ -90,6 +102,10 @@ fn assign_bays(flashes: [Bool], ring: Ring, idle_passes: Size) -> (List<Place>, 
     invariant every bay in bays { bay.lead <= at and bay.others <= at }
     invariant passes_before(ring, places[at - 1].leg) == flashes_before(flashes, at - 1) + skips
     invariant room_for(bays) == at + last_bay_of(ring) - skips
+    invariant if idle_passes == 0 {
+      every place in places { place.leg.bay == 0 or not place.is_lead }
+    }
+
     invariant if idle_passes_left > 0 { is_skipping(ring, bays, places[at - 1].leg, skips) }
 
     var leg = places[at - 1].leg, is_lead = places[at - 1].is_lead

@@ -89,18 +89,6 @@ spec fn are_in_turn(flashes: [Bool], ring: Ring, places: [Place]) -> Bool {
   }
 }
 
-// Putting the inks in order doesn't change how many are flashed.
-proof fn flashes_are_counted(job: Job, order: [Size], end: Int) {
-  require is_print_order(job, order), 0 <= end <= job.inks.size
-  claim order.count(ink => ink < end and job.inks[ink].needs_flash)
-    == job.inks[..end].count(ink => ink.needs_flash)
-
-  if end > 0 {
-    flashes_are_counted(job, order, end - 1)
-    pigeonhole_in_range(order, ink => ink, 0, job.inks.size)
-  }
-}
-
 // There could only be too few runs if every flash had its own dryer, with no gap after any. But
 // then one dryer fewer would do.
 proof fn cheapest_can_be_spent(job: Job, flashes: [Bool], ring: Ring, budget: Budget) {
@@ -110,6 +98,14 @@ proof fn cheapest_can_be_spent(job: Job, flashes: [Bool], ring: Ring, budget: Bu
   claim can_spend(flashes, ring, budget.idle_passes)
 
   prove not is_enough(job, ring.ends_on_flash, budget.revolutions, budget.dryers - 1)
+}
+
+// One dryer would take a revolution for each flash, and at most one more.
+proof fn cheapest_is_short(job: Job, ends_on_flash: Bool, budget: Budget) {
+  require is_cheapest(job, ends_on_flash, budget)
+  claim budget.revolutions <= job.flash_count() + 1
+
+  prove is_enough(job, ends_on_flash, job.flash_count() + 1, min(budget.dryers, 1))
 }
 
 proof fn ends_within_budget(job: Job, flashes: [Bool], ring: Ring, budget: Budget, last: Leg) {
@@ -154,6 +150,7 @@ spec fn is_at(
   bay = place.leg.bay
   wraps = bay == dryer_stations.size
   bay < bays.size
+    and step.undercoats.is_empty()
     and step.print.revolution == place.leg.revolution
     and step.print.station
       == first_station(bays, bay)
@@ -228,4 +225,31 @@ proof fn layout_keeps_rules(
 
   prove moves_forward(plan.steps)
   prove stays_on_press(job, plan)
+}
+
+proof fn flashes_at_next_dryer(
+  plan: Plan,
+  flashes: [Bool],
+  ring: Ring,
+  places: [Place],
+  bays: [Bay],
+) {
+  require is_laid_out(plan, flashes, ring, places, bays)
+  claim every j in 0..ring.dryers {
+    every i in 0..j { plan.dryer_stations[i] < plan.dryer_stations[j] }
+  }
+
+  claim flashes_at_once(plan)
+
+  prove every second in 0..bays.size + 1 {
+    every first in 0..second {
+      first_station(bays, first + 1) <= first_station(bays, second)
+    }
+  }
+
+  prove every at, step in plan.steps {
+    every number, station in plan.dryer_stations {
+      (station < step.print.station) == (number < places[at].leg.bay)
+    }
+  }
 }

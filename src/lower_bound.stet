@@ -1,4 +1,5 @@
-// Proves that no valid plan beats the count in budget.stet. None of this runs.
+// Proves that no valid plan beats the count in budget.stet, for the last coat of each ink. None of
+// this runs.
 //
 // A station flashes at most once a revolution. If the next station holds a screen or a working
 // dryer, it has to miss a revolution, unless it's the last station and the job ends there. Adding
@@ -6,7 +7,7 @@
 import ./budget { is_enough }
 import ./ink_order { can_end_on_flash }
 import ./job { Job }
-import ./plan { Plan, Step, is_before, is_valid, must_follow }
+import ./plan { Plan, Step, is_before, last_coats_are_valid, must_follow }
 
 // The number of stations that flash at least once.
 pub spec fn dryers_used(job: Job, plan: Plan) -> Int { dryers_up_to(plan.steps, job.stations) }
@@ -16,7 +17,7 @@ pub spec fn ends_on_flash(plan: Plan) -> Bool {
 }
 
 pub proof fn valid_plan_has_enough(job: Job, plan: Plan) {
-  require is_valid(job, plan)
+  require last_coats_are_valid(job, plan)
 
   claim is_enough(job, ends_on_flash(plan), plan.revolutions, dryers_used(job, plan))
   claim is_enough(job, can_end_on_flash(job), plan.revolutions, dryers_used(job, plan))
@@ -75,7 +76,7 @@ proof fn one_more_station(steps: [Step], station: Int) {
 
 // There are as many flashes as inks that need one.
 proof fn flashes_match_inks(job: Job, plan: Plan, end: Int) {
-  require is_valid(job, plan), 0 <= end <= job.inks.size
+  require last_coats_are_valid(job, plan), 0 <= end <= job.inks.size
   claim plan.steps.count(step => step.flash is not none and step.ink < end)
     == job.inks[..end].count(ink => ink.needs_flash)
 
@@ -87,14 +88,14 @@ proof fn flashes_match_inks(job: Job, plan: Plan, end: Int) {
 
 // A station that flashes is one of the plan's dryers.
 proof fn dryers_are_listed(job: Job, plan: Plan, last: Int) {
-  require is_valid(job, plan), last >= 0
+  require last_coats_are_valid(job, plan), last >= 0
   claim dryers_up_to(plan.steps, last) <= plan.dryer_stations.count(station => station <= last)
 
   if last > 0 { dryers_are_listed(job, plan, last - 1) }
 }
 
 proof fn one_tool_at(job: Job, plan: Plan, station: Int) {
-  require is_valid(job, plan)
+  require last_coats_are_valid(job, plan)
   claim 0 <= tools_at(plan.steps, station) <= 1
 }
 
@@ -107,7 +108,7 @@ spec fn has_flash(steps: [Step], revolution: Int, station: Int) -> Bool {
 }
 
 proof fn once_a_revolution(job: Job, plan: Plan, station: Int, revolution: Int) {
-  require is_valid(job, plan), 1 <= revolution <= plan.revolutions
+  require last_coats_are_valid(job, plan), 1 <= revolution <= plan.revolutions
   claim flash_count_at(plan.steps, station)
     <= plan.revolutions - Int(not has_flash(plan.steps, revolution, station))
 
@@ -118,7 +119,7 @@ proof fn once_a_revolution(job: Job, plan: Plan, station: Int, revolution: Int) 
 
 // Neither a print nor another flash comes right after a flash.
 proof fn cooling_at(job: Job, plan: Plan, station: Int) {
-  require is_valid(job, plan), 1 <= station < job.stations
+  require last_coats_are_valid(job, plan), 1 <= station < job.stations
   claim flash_count_at(plan.steps, station) <= plan.revolutions - tools_at(plan.steps, station + 1)
 
   prove plan.steps[0].print.revolution <= plan.revolutions
@@ -134,7 +135,7 @@ proof fn cooling_at(job: Job, plan: Plan, station: Int) {
 
 // A flash at the very last stop leaves no room for another ink.
 proof fn cooling_at_last_station(job: Job, plan: Plan) {
-  require is_valid(job, plan)
+  require last_coats_are_valid(job, plan)
   claim flash_count_at(plan.steps, job.stations) <= plan.revolutions - Int(not ends_on_flash(plan))
   claim 0 <= tools_at(plan.steps, 1) <= 1
 
@@ -154,14 +155,14 @@ proof fn cooling_at_last_station(job: Job, plan: Plan) {
 }
 
 proof fn last_ink_is_finisher(job: Job, plan: Plan) {
-  require is_valid(job, plan)
+  require last_coats_are_valid(job, plan)
   claim if ends_on_flash(plan) { can_end_on_flash(job) }
 
   pigeonhole_in_range(plan.steps, step => step.ink, 0, job.inks.size)
 }
 
 proof fn totals_up_to(job: Job, plan: Plan, last: Int) {
-  require is_valid(job, plan), plan.revolutions >= 1, last >= 0
+  require last_coats_are_valid(job, plan), plan.revolutions >= 1, last >= 0
 
   spec dryers = dryers_up_to(plan.steps, last)
   claim 0 <= dryers <= flashes_up_to(plan.steps, last) <= plan.revolutions * dryers
@@ -178,7 +179,7 @@ proof fn totals_up_to(job: Job, plan: Plan, last: Int) {
 // Each dryer up to `last` flashes at most once less than there are revolutions, or once more than
 // that if the next station is empty.
 proof fn cooling_up_to(job: Job, plan: Plan, last: Int) {
-  require is_valid(job, plan), 0 <= last < job.stations
+  require last_coats_are_valid(job, plan), 0 <= last < job.stations
 
   spec next_tools = screens_up_to(plan.steps, last + 1)
     + dryers_up_to(plan.steps, last + 1)
@@ -192,5 +193,32 @@ proof fn cooling_up_to(job: Job, plan: Plan, last: Int) {
     one_more_station(plan.steps, last)
     one_tool_at(job, plan, last + 1)
     cooling_at(job, plan, last)
+  }
+}
+
+// If a screen stands right after the only dryer, that has to sit out a pass, unless the job starts
+// at that screen and ends on a flash.
+pub proof fn only_dryer_idles(job: Job, plan: Plan, dryer: Int, hot: Size) {
+  require last_coats_are_valid(job, plan), hot < plan.steps.size
+  require 1 <= dryer <= job.stations, every station in plan.dryer_stations { station == dryer }
+  require plan.steps[hot].print.station == if dryer == job.stations { 1 } else { dryer + 1 }
+  claim job.flash_count() + Int(hot > 0 or not ends_on_flash(plan)) <= plan.revolutions
+
+  flashes_match_inks(job, plan, job.inks.size)
+  prove flash_count_at(plan.steps, dryer) == job.flash_count()
+  spec revolution = plan.steps[hot].print.revolution
+  if dryer < job.stations {
+    prove not has_flash(plan.steps, revolution, dryer)
+    once_a_revolution(job, plan, dryer, revolution)
+  } else if revolution > 1 {
+    prove not has_flash(plan.steps, revolution - 1, dryer)
+    once_a_revolution(job, plan, dryer, revolution - 1)
+  } else {
+    prove if hot > 0 {
+      is_before(plan.steps[0].flash else plan.steps[0].print, plan.steps[hot].print)
+    }
+
+    prove hot == 0
+    cooling_at_last_station(job, plan)
   }
 }

@@ -2,6 +2,8 @@
 // them, and `passes_check` tests them in linear time.
 import ./job { Job }
 
+part plan_proof
+
 // One stop on a shirt's trip. Revolutions and stations are numbered from 1.
 pub data Stop { revolution: Int, station: Int }
 
@@ -149,6 +151,37 @@ pub spec fn has_cooled(job: Job, flash: Stop, stop: Stop) -> Bool {
 // Whether the ink's last coat is down by this stop, and has cooled if it's flashed.
 pub spec fn is_done_by(job: Job, step: Step, stop: Stop) -> Bool {
   if step.flash is some(flash) { has_cooled(job, flash, stop) } else { is_before(step.print, stop) }
+}
+
+// No print of any coat, of any ink, comes at the stop right after any flash.
+pub spec fn never_prints_hot(job: Job, plan: Plan) -> Bool {
+  every heated in plan.steps {
+    every printed in plan.steps {
+      every coat in 0..printed.undercoats.size + 1 {
+        print = printed.print_of(coat)
+        (every under in heated.undercoats { not is_right_after(job, under.flash, print) })
+          and if heated.flash is some(flash) { not is_right_after(job, flash, print) }
+      }
+    }
+  }
+}
+
+// Every flash is at the first dryer that the shirt meets after the print. This is kept out of
+// `is_valid`, so that the best plan is also compared with those that put a flash off.
+pub spec fn flashes_at_once(plan: Plan) -> Bool {
+  every step in plan.steps { is_flashed_at_once(plan.dryer_stations, step) }
+}
+
+pub spec fn is_flashed_at_once(dryer_stations: [Int], step: Step) -> Bool {
+  (every coat in step.undercoats { skips_no_dryer(dryer_stations, coat.print, coat.flash) })
+    and if step.flash is some(flash) { skips_no_dryer(dryer_stations, step.print, flash) }
+}
+
+pub spec fn skips_no_dryer(dryer_stations: [Int], print: Stop, flash: Stop) -> Bool {
+  every station in dryer_stations {
+    met_in = print.revolution + Int(station < print.station)
+    flash.revolution < met_in or (flash.revolution == met_in and flash.station <= station)
+  }
 }
 
 pub fn passes_check(job: Job, plan: Plan) -> Bool {

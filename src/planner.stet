@@ -1,12 +1,16 @@
 // Finds the plan with the fewest revolutions, or the reason that there's none.
 import ./budget
 import ./coats
-import ./ink_order
+import ./coats_bound
+import ./ink_order { is_print_order }
 import ./job { Job }
 import ./layout
 import ./lower_bound
 import ./one_dryer
-import ./plan { Plan, is_valid, passes_check, print_order }
+import ./plan {
+  Plan, flashes_at_once, is_valid, last_coats_are_valid, never_prints_hot, passes_check,
+  print_order, valid_plan_never_prints_hot,
+}
 
 pub type Refusal =
   | order_loop(List<Size>)  // Each ink has to go down after the next, and the last after the first.
@@ -15,6 +19,7 @@ pub type Refusal =
 
 pub fn best_plan(job: Job) -> Plan {
   claim if succeeds { is_valid(job, result) }
+  claim if succeeds { never_prints_hot(job, result) and flashes_at_once(result) }
   claim if succeeds {
     every other: Plan {
       if is_valid(job, other) { result.revolutions <= other.revolutions }
@@ -62,16 +67,15 @@ pub fn best_plan(job: Job) -> Plan {
   claim never panics except [ink_order.count_followers]
   claim terminates
 
-  // Any valid plan meets the count that `budget.cheapest` minimizes.
   prove every other: Plan {
     if is_valid(job, other) {
-      dryers = lower_bound.dryers_used(job, other)
-      dryers <= other.dryer_stations.size
-        and budget.is_enough(job, lower_bound.ends_on_flash(other), other.revolutions, dryers)
-        and budget.is_enough(job, ink_order.can_end_on_flash(job), other.revolutions, dryers)
+      job.stations >= job.inks.size
+        and if any ink in job.inks { ink.needs_flash or ink.coats > 1 } {
+          job.dryers > 0 and job.stations > job.inks.size
+        }
     }
   } by {
-    lower_bound.valid_plan_has_enough(job, other)
+    coats_bound.valid_plan_has_room(job, other)
   }
 
   order = ink_order.as_listed(job) catch e { fail Refusal.order_loop(e.inks) }
@@ -81,13 +85,8 @@ pub fn best_plan(job: Job) -> Plan {
   needed = job.inks.size + Int(needs_dryer)
   if job.stations < needed { fail Refusal.too_few_stations(needed) }
 
-  single = if one_dryer.suits(job) {
-    one_dryer.arrange(job, one_dryer.best_order(job, order))
-  } else {
-    on_budget(job, order)
-  }
-
-  found = coats.add_undercoats(job, single)
+  found = if one_dryer.suits(job) { with_one_dryer(job, order) } else { on_budget(job, order) }
+  proof valid_plan_never_prints_hot(job, found)
 
   // This is proved to pass. It stays for builds that are made without the proofs.
   if not passes_check(job, found) { panic("the plan failed its check") }
@@ -95,12 +94,92 @@ pub fn best_plan(job: Job) -> Plan {
   found
 }
 
+// Whether `other` is no quicker than `plan`, and doesn't win a tie with it either.
+spec fn is_no_better(other: Plan, plan: Plan, listed: [Size]) -> Bool {
+  plan.revolutions < other.revolutions
+    or (plan.revolutions == other.revolutions
+      and (print_order(plan) == listed or print_order(other) != listed)
+      and (print_order(other) != print_order(plan)
+        or plan.dryer_stations.size <= other.dryer_stations.size))
+}
+
+fn with_one_dryer(job: Job, listed: [Size]) -> Plan {
+  proved require is_print_order(job, listed) and one_dryer.suits(job)
+  proved require job.dryers > 0 and job.stations > job.inks.size
+  claim is_valid(job, result) and flashes_at_once(result)
+  claim every other: Plan {
+    if is_valid(job, other) { is_no_better(other, result, listed) }
+  }
+
+  order = one_dryer.best_order(job, listed)
+  found = coats.add_undercoats(job, one_dryer.arrange(job, order))
+  prove every other: Plan {
+    if is_valid(job, other) { is_no_better(other, found, listed) }
+  } by {
+    coats_bound.valid_plan_has_room(job, other)
+    coats_bound.one_dryer_count_holds(job, other)
+    if one_dryer.is_quick(job, print_order(other)) {
+      coats_bound.quick_order_has_its_ends(job, print_order(other))
+    }
+  }
+
+  found
+}
+
+fn on_budget(job: Job, listed: [Size]) -> Plan {
+  proved require is_print_order(job, listed) and not one_dryer.suits(job)
+  proved require job.stations >= job.inks.size
+  proved require job.flash_count() == 0 or (job.dryers > 0 and job.stations > job.inks.size)
+  claim is_valid(job, result) and flashes_at_once(result)
+  claim every other: Plan {
+    if is_valid(job, other) { is_no_better(other, result, listed) }
+  }
+
+  single = best_last_coats(job, listed)
+  prove every step in single.steps { coats.waits_of(job, single, step) == 0 }
+  prove coats.waits(job, single) == 0
+  found = coats.add_undercoats(job, single)
+  prove every other: Plan {
+    if is_valid(job, other) { is_no_better(other, found, listed) }
+  } by {
+    coats_bound.undercoats_take_revolutions(job, other)
+    prove is_no_better(coats_bound.without_undercoats(other), single, listed)
+  }
+
+  found
+}
+
 // The best plan for just the last coat of each ink.
-fn on_budget(job: Job, take order: List<Size>) -> Plan {
+fn best_last_coats(job: Job, listed: [Size]) -> Plan {
+  proved require is_print_order(job, listed) and job.stations >= job.inks.size
+  proved require job.flash_count() == 0 or (job.dryers > 0 and job.stations > job.inks.size)
+  claim last_coats_are_valid(job, result) and coats.is_ready_for_undercoats(result)
+  claim job.flash_count() == 0 or result.dryer_stations.size > 0
+  claim if job.stations > job.inks.size + 1 {
+    every step in result.steps { not coats.is_after_only_dryer(job, result, step) }
+  }
+
+  claim every other: Plan {
+    if last_coats_are_valid(job, other) { is_no_better(other, result, listed) }
+  }
+
+  // Any valid plan meets the count that `budget.cheapest` minimizes.
+  prove every other: Plan {
+    if last_coats_are_valid(job, other) {
+      dryers = lower_bound.dryers_used(job, other)
+      dryers <= other.dryer_stations.size
+        and budget.is_enough(job, lower_bound.ends_on_flash(other), other.revolutions, dryers)
+        and budget.is_enough(job, ink_order.can_end_on_flash(job), other.revolutions, dryers)
+    }
+  } by {
+    lower_bound.valid_plan_has_enough(job, other)
+  }
+
   finisher = ink_order.flashed_finisher(job)
   best = budget.cheapest(job, finisher is not none) else panic("the job fits")
 
   // The operator's order is only changed if that saves a revolution.
+  var order = copy listed
   var chosen = budget.cheapest(job, job.ends_on_flash(order))
     else panic("whether a job fits doesn't depend on its order")
   if finisher is some(last) and best.revolutions < chosen.revolutions {
