@@ -50,6 +50,8 @@ pub fn add_undercoats(job: Job, single: Plan) -> Plan {
   var steps = List<Step>(), delay = 0
   for at, step in single.steps {
     invariant steps.size == at and delay == delay_before(job, single, at)
+
+    // Each ink is put off by the undercoats of those before it.
     invariant every i in 0..at {
       is_coated(job, single, single.steps[i], delay_before(job, single, i), steps[i])
     }
@@ -78,7 +80,6 @@ fn with_undercoats(job: Job, single: Plan, step: Step, delay: Int) -> Step {
 
   var undercoats = List<Undercoat>(), print = step.print.later_by(delay)
   for coat in 1..job.inks[step.ink].coats {
-    invariant undercoats.size == coat - 1 and print.station == step.print.station
     invariant print.revolution
       == step.print.revolution
         + delay

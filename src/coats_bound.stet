@@ -94,23 +94,10 @@ proof fn span_of(job: Job, plan: Plan, at: Size) {
   claim span(step) >= undercoats_of(job, step.ink)
   claim step.print_of(0).revolution >= 1 and step.print_of(0).station == step.print.station
 
-  prove has_its_undercoats(job, plan, step)
   span_covers(step, 1, step.undercoats.size)
 }
 
-// No more revolutions are cut before a print than the shirt has been through.
-proof fn cut_fits(job: Job, plan: Plan, at: Size) {
-  require is_valid(job, plan), at < plan.steps.size
-  claim spans_before(plan.steps, at + 1) < plan.steps[at].print.revolution
-
-  span_of(job, plan, at)
-  if at > 0 {
-    cut_fits(job, plan, at - 1)
-    prove is_done_by(job, plan.steps[at - 1], plan.steps[at].print_of(0))
-  }
-}
-
-// Nor are more cut after it than the shirt has left.
+// No more revolutions are cut after an ink than the shirt has left.
 proof fn rest_fits(job: Job, plan: Plan, at: Size) {
   require is_valid(job, plan), at < plan.steps.size
   decreases plan.steps.size - at
@@ -118,35 +105,23 @@ proof fn rest_fits(job: Job, plan: Plan, at: Size) {
       - spans_before(plan.steps, at + 1)
     <= plan.revolutions - spans_before(plan.steps, plan.steps.size)
 
-  if at + 1 < plan.steps.size {
-    rest_fits(job, plan, at + 1)
-    span_of(job, plan, at + 1)
-    prove is_done_by(job, plan.steps[at], plan.steps[at + 1].print_of(0))
-  }
+  if at + 1 < plan.steps.size { rest_fits(job, plan, at + 1) }
 }
 
 proof fn undercoats_are_cut(job: Job, plan: Plan) {
   require is_valid(job, plan)
   claim is_cut_from(without_undercoats(plan), plan)
 
+  // No more revolutions are cut before a print than the shirt has been through.
   prove every at in 0..plan.steps.size {
     spans_before(plan.steps, at + 1) < plan.steps[at].print.revolution
-  } by {
-    cut_fits(job, plan, at)
   }
-
-  cut_fits(job, plan, plan.steps.size - 1)
-  prove is_cut_from(without_undercoats(plan), plan) by { unfold without_undercoats(plan) }
 }
 
 proof fn cut_plan_is_valid(job: Job, plan: Plan, single: Plan) {
   require is_valid(job, plan), is_cut_from(single, plan)
   claim last_coats_are_valid(job, single)
   claim print_order(single) == print_order(plan)
-
-  prove every step in single.steps {
-    if step.flash is some(flash) { is_before(step.print, flash) }
-  }
 
   prove every at, step in single.steps {
     (step.flash else step.print).revolution <= single.revolutions
@@ -158,10 +133,8 @@ proof fn cut_plan_is_valid(job: Job, plan: Plan, single: Plan) {
     is_done_by(job, single.steps[at - 1], single.steps[at].print)
   } by {
     span_of(job, plan, at)
-    prove is_done_by(job, plan.steps[at - 1], plan.steps[at].print_of(0))
   }
 
-  prove stays_on_press(job, single)
   prove has_one_layout(job, single)
 
   neighbors_suffice(job, single)
@@ -204,7 +177,6 @@ pub proof fn undercoats_take_revolutions(job: Job, plan: Plan) {
   cut_plan_is_valid(job, plan, single)
   all_spans_cover(job, plan, 0)
   span_of(job, plan, 0)
-  prove single.steps[0].print.revolution <= single.revolutions
 }
 
 // The screens take a station each, and leave the dryer's free.
@@ -223,13 +195,6 @@ proof fn screens_and_dryer(job: Job, plan: Plan, dryer: Int) {
     1,
     job.stations,
   )
-  prove if job.stations == job.inks.size + 1 {
-    every station in 1..job.stations + 1 {
-      station == dryer or any step in plan.steps {
-        step.print.station - Int(step.print.station > dryer) == station - Int(station > dryer)
-      }
-    }
-  }
 }
 
 proof fn no_room_for_another(job: Job, plan: Plan, dryer: Int) {
@@ -240,7 +205,6 @@ proof fn no_room_for_another(job: Job, plan: Plan, dryer: Int) {
 
   claim every station in plan.dryer_stations { station == dryer } by {
     prove 1 <= station <= job.stations and plan.dryer_stations.has(station)
-    prove every step in plan.steps { step.print.station != station }
   }
 }
 
@@ -255,7 +219,6 @@ pub proof fn valid_plan_has_room(job: Job, plan: Plan) {
   pigeonhole_in_range(plan.steps, step => step.ink, 0, job.inks.size)
   if plan.steps.first_where(step => step.flash is not none or step.undercoats.size > 0)
       is some(step) {
-    prove has_its_undercoats(job, plan, step)
     prove plan.dryer_stations.has((step.flash else step.undercoats[0].flash).station)
     screens_and_dryer(job, plan, plan.dryer_stations[0])
   }
@@ -274,7 +237,6 @@ proof fn hot_screen_waits(job: Job, plan: Plan, dryer: Int, hot: Size) {
       + Int(hot > 0 or not lower_bound.ends_on_flash(plan))
     <= plan.revolutions
 
-  prove has_its_undercoats(job, plan, step)
   span_covers(step, 2, step.undercoats.size)
   all_spans_cover(job, plan, hot)
 
@@ -282,7 +244,6 @@ proof fn hot_screen_waits(job: Job, plan: Plan, dryer: Int, hot: Size) {
   undercoats_are_cut(job, plan)
   cut_plan_is_valid(job, plan, single)
   lower_bound.only_dryer_idles(job, single, dryer, hot)
-  prove lower_bound.ends_on_flash(single) == lower_bound.ends_on_flash(plan)
 }
 
 pub proof fn one_dryer_count_holds(job: Job, plan: Plan) {
@@ -299,7 +260,6 @@ pub proof fn one_dryer_count_holds(job: Job, plan: Plan) {
     spec next = if dryer == job.stations { 1 } else { dryer + 1 }
     screens_and_dryer(job, plan, dryer)
     no_room_for_another(job, plan, dryer)
-    prove any step in plan.steps { step.print.station == next }
     if plan.steps.find_where(step => step.print.station == next) is some(hot) {
       hot_screen_waits(job, plan, dryer, hot)
     }
@@ -312,7 +272,6 @@ pub proof fn quick_order_has_its_ends(job: Job, order: [Size]) {
   claim can_be_quick(job)
 
   pigeonhole_in_range(order, ink => ink, 0, job.inks.size)
-  prove is_flashed_finisher(job, order[order.size - 1])
   prove job.inks[order[0]].after.is_empty() by {
     prove if job.inks[order[0]].after.size > 0 {
       must_follow(job, order[0], job.inks[order[0]].after[0])

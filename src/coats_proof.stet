@@ -100,13 +100,6 @@ proof fn coated_step_is_valid(job: Job, single: Plan, plan: Plan, at: Size) {
 
   delays_grow(job, single, at + 1, plan.steps.size)
   prove is_coated(job, single, single.steps[at], delay_before(job, single, at), step)
-  prove if at > 0 {
-    is_done_by(job, single.steps[at - 1], single.steps[at].print)
-  }
-
-  prove if at > 0 {
-    is_shifted(single.steps[at - 1], plan.steps[at - 1], delay_before(job, single, at))
-  }
 }
 
 proof fn coated_plan_is_valid(job: Job, single: Plan, plan: Plan) {
@@ -131,7 +124,6 @@ proof fn coated_plan_is_valid(job: Job, single: Plan, plan: Plan) {
     coated_step_is_valid(job, single, plan, at)
   }
 
-  prove stays_on_press(job, plan)
   prove has_one_layout(job, plan)
 
   neighbors_suffice(job, plan)

@@ -128,14 +128,6 @@ pub proof fn undercoats_are_counted(job: Job, order: [Size], end: Int) {
   if end > 0 {
     undercoats_are_counted(job, order, end - 1)
     pigeonhole_in_range(order, ink => ink, 0, job.inks.size)
-    if order.find(end - 1) is some(at) {
-      sum_differs_at(
-        order,
-        at,
-        ink => if ink < end { undercoats_of(job, ink) } else { 0 },
-        ink => if ink < end - 1 { undercoats_of(job, ink) } else { 0 },
-      )
-    }
   }
 }
 

@@ -102,10 +102,6 @@ fn assign_bays(flashes: [Bool], ring: Ring, idle_passes: Size) -> (List<Place>, 
     invariant every bay in bays { bay.lead <= at and bay.others <= at }
     invariant passes_before(ring, places[at - 1].leg) == flashes_before(flashes, at - 1) + skips
     invariant room_for(bays) == at + last_bay_of(ring) - skips
-    invariant if idle_passes == 0 {
-      every place in places { place.leg.bay == 0 or not place.is_lead }
-    }
-
     invariant if idle_passes_left > 0 { is_skipping(ring, bays, places[at - 1].leg, skips) }
 
     var leg = places[at - 1].leg, is_lead = places[at - 1].is_lead

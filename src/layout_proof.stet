@@ -240,16 +240,4 @@ proof fn flashes_at_next_dryer(
   }
 
   claim flashes_at_once(plan)
-
-  prove every second in 0..bays.size + 1 {
-    every first in 0..second {
-      first_station(bays, first + 1) <= first_station(bays, second)
-    }
-  }
-
-  prove every at, step in plan.steps {
-    every number, station in plan.dryer_stations {
-      (station < step.print.station) == (number < places[at].leg.bay)
-    }
-  }
 }

@@ -208,17 +208,17 @@ pub proof fn only_dryer_idles(job: Job, plan: Plan, dryer: Int, hot: Size) {
   prove flash_count_at(plan.steps, dryer) == job.flash_count()
   spec revolution = plan.steps[hot].print.revolution
   if dryer < job.stations {
-    prove not has_flash(plan.steps, revolution, dryer)
     once_a_revolution(job, plan, dryer, revolution)
   } else if revolution > 1 {
+    // The dryer sits out the pass just before this screen prints.
     prove not has_flash(plan.steps, revolution - 1, dryer)
     once_a_revolution(job, plan, dryer, revolution - 1)
   } else {
+    // The screen prints at the very first stop, so its ink is the first.
     prove if hot > 0 {
       is_before(plan.steps[0].flash else plan.steps[0].print, plan.steps[hot].print)
     }
 
-    prove hot == 0
     cooling_at_last_station(job, plan)
   }
 }

@@ -45,35 +45,12 @@ spec fn is_arranged(job: Job, order: [Size], dryer: Int, plan: Plan) -> Bool {
     and every at in 0..order.size { is_placed(job, order, dryer, at, plan.steps[at]) }
 }
 
-proof fn flashes_grow(job: Job, order: [Size], at: Int) {
-  require is_print_order(job, order), 0 <= at < order.size
-  claim flashes_before(job, order, at + 1)
-    == flashes_before(job, order, at) + Int(job.inks[order[at]].needs_flash)
-  claim flashes_before(job, order, at + 1) <= flashes_before(job, order, order.size)
-  claim flashes_before(job, order, at) + Int(job.inks[order[order.size - 1]].needs_flash)
-    <= flashes_before(job, order, order.size)
-}
-
 proof fn arrangement_is_valid(job: Job, order: [Size], dryer: Int, plan: Plan) {
   require is_arranged(job, order, dryer, plan)
   claim last_coats_are_valid(job, plan)
   claim flashes_at_once(plan)
   claim print_order(plan) == order
 
-  prove every at, step in plan.steps {
-    1 <= step.print.revolution <= plan.revolutions
-      and if step.flash is some(flash) { flash.revolution <= plan.revolutions }
-  } by {
-    flashes_grow(job, order, at)
-  }
-
-  prove every at in 1..plan.steps.size {
-    is_done_by(job, plan.steps[at - 1], plan.steps[at].print)
-  } by {
-    flashes_grow(job, order, at - 1)
-  }
-
-  prove stays_on_press(job, plan)
   prove has_one_layout(job, plan)
 
   neighbors_suffice(job, plan)
@@ -85,16 +62,9 @@ proof fn arrangement_meets_count(job: Job, order: [Size], dryer: Int, plan: Plan
   claim plan.revolutions + waits(job, plan) == revolutions_for(job, order)
 
   flashes_are_counted(job, order, job.inks.size)
-  prove flashes_before(job, order, order.size) == job.flash_count()
-  if job.stations > order.size + 1 {
-    prove every step in plan.steps { waits_of(job, plan, step) == 0 }
-    prove waits(job, plan) == 0
-    prove not job.inks[order[order.size - 1]].needs_flash
-  } else {
+  if job.stations == order.size + 1 {
     // Just one screen stands right after the dryer.
     spec hot = if dryer > order.size { 0 } else { dryer - 1 }
-    prove every at, step in plan.steps { is_after_only_dryer(job, plan, step) == (at == hot) }
     sum_differs_at(plan.steps, hot, step => waits_of(job, plan, step), _ => 0)
-    prove waits(job, plan) == undercoats_of(job, order[hot])
   }
 }

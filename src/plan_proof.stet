@@ -14,10 +14,6 @@ pub proof fn neighbors_suffice(job: Job, plan: Plan) {
 
   claim moves_forward(plan.steps)
   claim cools_after_flashes(job, plan.steps)
-
-  prove every j in 0..plan.steps.size {
-    every i in 0..j { is_done_by(job, plan.steps[i], plan.steps[j].print) }
-  }
 }
 
 // An ink's coats go down in turn, each after the one before it has been flashed and has cooled.

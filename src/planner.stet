@@ -137,7 +137,6 @@ fn on_budget(job: Job, listed: [Size]) -> Plan {
 
   single = best_last_coats(job, listed)
   prove every step in single.steps { coats.waits_of(job, single, step) == 0 }
-  prove coats.waits(job, single) == 0
   found = coats.add_undercoats(job, single)
   prove every other: Plan {
     if is_valid(job, other) { is_no_better(other, found, listed) }
