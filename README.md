@@ -53,12 +53,14 @@ line, and 3 if the plan couldn't be written. A closed pipe, as after `| head`, e
 |-|-|
 | `stations: 8` | How many stations the press has. Required. |
 | `dryers: 2` | How many flash dryers are available, which may be 0. Required. |
-| `inks: a, b, c` | The inks. Each takes one screen and is printed once. Required. |
-| `flash: a, b` | Each of these is flashed before any other ink is printed, and even if it's last. |
+| `inks: a, b, c` | The inks. Each takes one screen. Required. |
+| `coats: 2 of a, 3 of b` | How many coats each of these gets, from 1 to 9. Any other ink gets one. |
+| `flash: a, b` | The last coat of each is flashed before any other ink is printed, and even if it's last. |
 | `order: a < b, c < d` | a goes down before b and c, and both of those before d. |
 
-Lines may come in any order, and there may be several `inks`, `flash` and `order` lines. Several
-`inks` lines make one list, from the top down. Blank lines and lines that start with `#` are skipped.
+Lines may come in any order, and there may be several `inks`, `coats`, `flash` and `order` lines.
+Several `inks` lines make one list, from the top down. An ink can't be given two different counts of
+coats. Blank lines and lines that start with `#` are skipped.
 
 An ink's name may have spaces, but no comma or `<`. So that a slip doesn't pass for a name, it's also
 a mistake in the file to break one of these rules. A digit is 0 to 9.
@@ -70,34 +72,91 @@ a mistake in the file to break one of these rules. A digit is 0 to 9.
 - An ink is listed only once. Two names are one ink if they differ only in capitals, in whether an
   accent was typed as one character or two, or in the amount or kind of white space between words.
   `rose` and `rosé` are two inks.
-- `flash` and `order` lines spell a name exactly as it's listed, which is how the sheet shows it.
+- `coats`, `flash` and `order` lines spell a name exactly as it's listed, which is how the sheet
+  shows it.
 
 No rule can catch every slip: `red #2 mesh` is still a name, and `grey` and `gray` are still two inks.
 A line that's run into the end of a comment line is skipped with it.
 
+## Coats
+
+To print, flash and print again from one screen, give the ink more coats, as examples/coats.job does:
+
+    # White goes down twice, from one screen.
+    stations: 7
+    dryers: 1
+    inks: white base, red, gold, navy, black
+    coats: 2 of white base
+    flash: white base
+    order: white base < red, gold, navy < black
+
+The shirt goes around again for the second coat:
+
+    2 revolutions, with 5 screens and 1 dryer
+
+    Layout
+      1  screen: white base
+      2  dryer
+      3  empty
+      4  screen: red
+      5  screen: gold
+      6  screen: navy
+      7  screen: black
+
+    Revolution 1 (other stations idle)
+      1  print white base (coat 1 of 2)
+      2  flash
+
+    Revolution 2 (other stations idle)
+      1  print white base (coat 2 of 2)
+      2  flash
+      4  print red
+      5  print gold
+      6  print navy
+      7  print black
+
+- An ink's coats go down in a row, with no other ink between them, so `white < red` puts red after
+  white's last coat. An ink that has to come back after another, such as a highlight white, is still
+  listed as two inks, which take two screens.
+- Each coat but the last is flashed, so extra coats need a dryer and a station for it. The last coat
+  is only flashed if the ink is on a `flash` line.
+- On a full press, a screen may have to stand right after the dryer. A shirt then goes right around
+  to cool between its coats. That revolution counts, and is shown as
+  `Revolution 2 (all stations idle)`.
+
 ## How it chooses
 
-There's no search: the fewest revolutions can be counted, as src/budget.stet explains, so even a job
-with thousands of inks is planned at once. Among the plans that tie:
+There's no search: the fewest revolutions can be counted, as src/budget.stet, src/coats.stet and
+src/one_dryer.stet explain, so even a job with thousands of inks is planned at once. Among the plans
+that tie:
 
 1. Inks go down as they're listed, except that those which an ink has to follow are pulled ahead of
-   it, and go down by the same rule. A flashed ink is moved to the end if that saves a revolution.
+   it, and go down by the same rule. That order only changes if another saves a revolution:
+   - The last listed ink that's on a `flash` line, and that no ink has to follow, is moved to the end.
+   - On a full press, with just one station more than there are inks, the job also has to start with
+     an ink that has the fewest coats of any, and that needn't follow another. The earliest such ink
+     is moved to the start, not counting the one that's moved to the end. If there's no other, that
+     one starts, and the last listed of the other inks that could end the job does so.
 2. For that order, the plan uses the fewest dryers.
 3. Stations that aren't needed are left empty at the end of the ring.
 
 ## How sure it is
 
-**Proved,** for every job. A plan here prints each ink once and flashes just the inks that need it.
+**Proved,** for every job. A plan here flashes just the coats that need it.
 - If a job file is accepted, its job has every ink, flash and order that the file gives, in groups
-  and chains too. That job is the one that's planned.
+  and chains too, and an ink on a `coats` line has just the count that's read there. That job is the
+  one that's planned. Reading the count and the name from `2 of white` is only tested.
 - No ink of an accepted job has a stray colon or `#` in its name, and no two are one ink typed in two
   ways. Which colons and `#`s count as stray, and which names count as one ink, is only tested.
 - The plan keeps these rules:
-  - Every ink is printed once, after the inks that have to go before it.
+  - Every ink gets exactly its coats, in a row and from one screen, after the last coats of the inks
+    that have to go before it.
+  - No coat lands on the one before it until that has been flashed and has cooled.
   - An ink that needs flashing is flashed before the next one is printed.
   - Nothing is printed at the stop right after a flash, even across revolutions.
   - Each station holds one thing, and the plan needs no more stations or dryers than the job has.
 - No plan that keeps those rules takes fewer revolutions.
+- Every flash is at the first dryer that the shirt meets after the print.
 - The inks go down as they're listed, with those that an ink has to follow pulled ahead of it, unless
   another order saves a revolution. No plan prints the same order as quickly with fewer dryers.
 - A job that's refused as not fitting has no such plan, and the planner's reason is true: the inks do
@@ -107,22 +166,24 @@ with thousands of inks is planned at once. Among the plans that tie:
 
 The proofs assume the claims of Stet's own libraries, and use them to split and trim the file's text.
 
-**Checked on every run** as well: the plan is tested against the rules before it's printed. That
-check is proved to pass, so it only matters to a build that was made without the proofs.
+**Checked on every run** as well: the plan is tested against that list of rules before it's printed.
+That check is proved to pass, so it only matters to a build that was made without the proofs.
 
 **Only tested.**
 - The rest of reading a job file: that a good file is accepted, its station and dryer counts, the
-  order of its list of inks, that nothing is added to the job, and the mistakes that are reported.
-  Files are generated with groups, chains, odd names and lines in any order.
+  order of its list of inks, that nothing is added to the job, such as coats for an ink that isn't
+  given any, and the mistakes that are reported. Files are generated with groups, chains, coats, odd
+  names and lines in any order.
 - That the rules for names catch the slips above, and allow other names. Generated files have lines
   run together, notes at the ends of lines, and inks typed with any capitals, accents and spaces.
 - That no line is hidden behind a stray line break, since the proof only ends a line at LF or CR LF.
   Each of Unicode's other line breaks is tried in generated files.
-- That the rules are SPEC.md's, and that an extra flash never helps: small jobs are compared with a
-  search of every layout.
-- Which ink is moved to save a revolution, that spare stations are at the end, which reason is given
-  if there are several, and that moving `order` lines changes nothing. These use generated jobs.
+- That the rules are SPEC.md's, and that an extra flash never helps: small jobs, with coats and
+  without, are compared with a search of every layout.
+- Which inks are moved to save a revolution, that spare stations are at the end, which reason is
+  given if there are several, and that moving `order` lines or adding counts of 1 changes nothing.
+  These use generated jobs.
 - The words that are printed. For generated jobs, a test follows the sheet stop by stop, checks the
   counts in its first line, and checks each refusal's message against the job.
-- The exit codes, and jobs of 100,000 inks. An order between two groups takes memory for every pair
-  of their inks, which comes to 1.5 GB for two groups of 10,000.
+- The exit codes, and jobs of 100,000 inks, with one coat each or nine. An order between two groups
+  takes memory for every pair of their inks, which comes to 1.5 GB for two groups of 10,000.
