@@ -120,8 +120,8 @@ The shirt goes around again for the second coat:
   listed as two inks, which take two screens.
 - Each coat but the last is flashed, so extra coats need a dryer and a station for it. The last coat
   is only flashed if the ink is on a `flash` line.
-- On a full press, a screen may have to stand right after the dryer. A shirt then goes right around
-  to cool between its coats. That revolution counts, and is shown as
+- If there's no station to spare, some screen stands right after the dryer. If its ink has several
+  coats, a shirt goes right around to cool between them. That revolution counts, and is shown as
   `Revolution 2 (all stations idle)`.
 
 ## How it chooses

@@ -172,10 +172,10 @@ fn quicker_order(request: Request, listed: [Size], finishers: [Size]) -> List<Si
     ink => request.coats_of(ink) == fewest and request.rules.all(rule => rule.1 != ink)
   )
   for last in reverse finishers.sorted() {
+    others = listed.filter(ink => ink != last)
+    if request.stations > listed.size + 1 { return others + [last] }
     first = starters.first_where(ink => ink != last) else continue
-    is_full = request.stations == listed.size + 1
-    ahead: List<Size> = if is_full { [first] } else { [] }
-    return ahead + listed.filter(ink => not ahead.has(ink) and ink != last) + [last]
+    return [first] + others.filter(ink => ink != first) + [last]
   }
 
   panic("only a flash at the end can save a revolution")
@@ -242,6 +242,13 @@ test "ties are broken as README.md says in a job with coats, by a full search's 
 
   expect_tie_breaks(full)
   expect_tie_breaks(Request { ..full, stations: 5 + min(more_stations, 2) })
+}
+
+test "with a station to spare, an order can save a revolution whichever ink starts" {
+  flashes: List<Bool> = [false, true, true, false]
+  request = Request { stations: 7, dryers: 2, flashes, rules: [(0, 3)], coats: [2, 2, 2, 1] }
+  expect_tie_breaks(request)
+  expect printed_inks(request.answer()) == [0, 1, 3, 2]
 }
 
 // Any job, which may have a loop, no dryer or too few stations.
