@@ -1,14 +1,19 @@
 # Notes
 
 ## Open questions
-None.
+- Should an order still hold through a skipped ink if it's written on two lines, as `white < red` and
+  `red < black`? For now it does, just as in `white < red < black`: with red skipped, white still goes
+  under black. That may cost a revolution, but a wrong order would spoil the shirts.
+- Should a circle in the ink order stop a run if all of its inks are skipped? For now it doesn't,
+  since the inks that are left have a plan (rule 6). A circle with even one printed ink is refused.
 
 ## Rules that must always hold
-1. Every ink gets exactly the coats that I asked for, in a row and from one screen, and never before
-   the last coat of an ink that has to go under it.
-2. An ink that needs flashing is flashed before any other ink is printed, since any screen would
-   pick it up wet. It's flashed even if it's last. No coat lands on the one before it until that has
-   been flashed and has cooled.
+1. Every ink that isn't skipped gets exactly the coats that I asked for, in a row and from one screen,
+   and never before the last coat of a printed ink that has to go under it, even if the inks between
+   them are skipped.
+2. A printed ink that needs flashing is flashed before any other ink is printed, since any screen
+   would pick it up wet. It's flashed even if it's last. No coat lands on the one before it until
+   that has been flashed and has cooled.
 3. A shirt is never printed at the stop right after a flash, even from one revolution into the next.
 4. The layout fits my press: one thing at each station for the whole job, and no more stations or
    dryers than I have.
@@ -21,6 +26,10 @@ None.
    its words, or an accent typed another way.
 10. A job with no extra coats gets the same plan or refusal as it did before there were coats, also
     if I add `coats` lines whose counts are all 1.
+11. A skipped ink is never printed or flashed and takes no station, and the sheet always says that it
+    was skipped.
+12. A job that skips nothing gets the same plan or refusal as it did before there were `skip` lines,
+    also if I add an empty one.
 
 ## Other rules
 - A shirt goes on just before station 1 and comes off just after the last station, so any station
@@ -28,14 +37,18 @@ None.
 - Two inks never share a flash. Every flash is at the first dryer that the shirt meets after the
   print. An ink's last coat is only flashed if the ink is on a `flash` line.
 - Extra coats need a dryer and a station for it, even with no `flash` line. The refusal for no dryer
-  names every ink that needs a flash for either reason, as listed.
+  names every printed ink that needs a flash for either reason, as listed.
 - If a job can't fit for several reasons, only the first is given: a circle in the ink order, then no
   dryer, then too few stations. Likewise, only one mistake in a job file is reported at a time.
+- The refusal for a circle names the skipped inks that it passes through, so that each step can be
+  found on an `order` line. It starts at a printed ink, and goes from each printed ink to the next by
+  the fewest skipped ones.
+- Skipping every ink is reported after any other mistake in the file, but before a circle.
 - In a job with no extra coats, if several flashed inks could be moved to the end to save a
   revolution, it's the last listed one.
 - A job with no inks is a mistake in the file, and so is a second `stations` or `dryers` line, or a
-  control character in an ink's name, such as a tab between its words. Repeating a flash, an order
-  or a count of coats is harmless.
+  control character in an ink's name, such as a tab between its words. Repeating a flash, an order,
+  a skip or a count of coats is harmless.
 - Two different counts of coats for one ink are a mistake, even if one of them is 1. An item of a
   `coats` line that's blank, or that stops after `of`, has the wrong form. Any kind of white space
   may stand between an item's parts.
