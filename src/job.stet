@@ -9,6 +9,7 @@ pub data Ink {
   coats: CoatCount = 1,
   needs_flash: Bool = false,  // Whether its last coat is flashed. The others always are.
   after: List<Size> = [],     // The inks that have to go down before this one.
+  is_skipped: Bool = false,   // The planner never sees such an ink: skips.stet takes it out first.
 }
 
 pub fn Ink.needs_dryer(self) -> Bool { @needs_flash or @coats > 1 }
