@@ -7,6 +7,7 @@ import system
 import ./job_file
 import ./planner
 import ./report
+import ./skips { Run }
 
 // Arranges screens, dryers and cooling gaps on a carousel press, so that a job prints in the fewest
 // revolutions. A job file looks like this:
@@ -27,10 +28,16 @@ Options is cli.Cli { job as "JOB" }
 type Failure = cannot_fit(Text) | bad_input(Text) | lost_output(Text)
 
 fn run(options: Options) {
-  // What's worded for the operator is the planner's own answer, for the job that was read.
-  claim before planner.best_plan(planned) { job_file.parse returned planned }
-  claim before report.setup_sheet(worded, answer) { planner.best_plan(worded) returned answer }
-  claim before report.explanation(worded, reason) { planner.best_plan(worded) failed reason }
+  // What's worded for the operator is the planner's own answer, for what's left of the job that was
+  // read.
+  claim before Run.new(listed) { job_file.parse returned listed }
+  claim before report.setup_sheet(worded, answer) {
+    Run.new returned worded and planner.best_plan(worded.job()) returned answer
+  }
+
+  claim before report.explanation(worded, reason) {
+    Run.new returned worded and planner.best_plan(worded.job()) failed reason
+  }
 
   contents = io.reader_or_stdin(options.job?.path()).read_all() catch e {
     fail Failure.bad_input("{e}")
@@ -42,11 +49,12 @@ fn run(options: Options) {
     fail Failure.bad_input(place + mistake.problem.message())
   }
 
-  plan = planner.best_plan(job) catch refusal {
-    fail Failure.cannot_fit("the job can't fit: {report.explanation(job, refusal)}")
+  this_run = Run(job)
+  plan = planner.best_plan(this_run.job()) catch refusal {
+    fail Failure.cannot_fit("the job can't fit: {report.explanation(this_run, refusal)}")
   }
 
-  io.with_stdout(add => add(report.setup_sheet(job, plan))) catch e {
+  io.with_stdout(add => add(report.setup_sheet(this_run, plan))) catch e {
     fail Failure.lost_output("the output is incomplete: {e.text()}")
   }
 }

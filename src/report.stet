@@ -2,14 +2,16 @@
 import ./job { Ink, Job }
 import ./plan { Plan, Stop, is_valid }
 import ./planner { Refusal }
+import ./skips { Run }
 
 // One station, or a range of them, and what it holds or does.
 type Row { stations: Text, text: Text }
 
-pub fn setup_sheet(job: Job, plan: Plan) -> Text {
-  proved require is_valid(job, plan)
+pub fn setup_sheet(run: Run, plan: Plan) -> Text {
+  proved require is_valid(run.job(), plan)
   claim never panics
 
+  job = run.job()
   layout = layout_rows(job, plan)
   var width = 0
   for row in layout { width = max(width, row.stations.size) }
@@ -18,6 +20,9 @@ pub fn setup_sheet(job: Job, plan: Plan) -> Text {
   screens = job.inks.size.with_noun("screen", "screens")
   dryers = plan.dryer_stations.size.with_noun("dryer", "dryers")
   var sheet = "{revolutions}, with {screens} and {dryers}\n"
+  skipped = run.skipped_names()
+  if not skipped.is_empty() { sheet.add("Skipped: {skipped.join(", ")}\n") }
+
   add_section(edit sheet, "Layout", layout, width)
   for index, rows in revolution_rows(job, plan) {
     idle = if rows.is_empty() { "all" } else { "other" }
@@ -78,7 +83,8 @@ inline fn add_work(edit revolutions: List<List<Row>>, stop: Stop, take text: Tex
   revolutions[stop.revolution - 1].push(Row { stations: "{stop.station}", text })
 }
 
-pub fn explanation(job: Job, refusal: Refusal) -> Text {
+pub fn explanation(run: Run, refusal: Refusal) -> Text {
+  job = run.job()
   match refusal {
     :order_loop(inks) => {
       names = ([inks[0]] + inks.reversed()).map(ink => job.inks[ink].name)

@@ -1,11 +1,13 @@
 import ./job_file
 import ./planner
 
-fn report_for(text: Str) -> Text {
-  job = job_file.parse(text)
-  found = planner.best_plan(job) catch refusal { return explanation(job, refusal) }
-  setup_sheet(job, found)
+fn report_on(job: Job) -> Text {
+  run = Run(job)
+  found = planner.best_plan(run.job()) catch refusal { return explanation(run, refusal) }
+  setup_sheet(run, found)
 }
+
+fn report_for(text: Str) -> Text { report_on(job_file.parse(text)) }
 
 test "the sheet has the layout, and then the work of each revolution" {
   expect report_for("stations: 10\ndryers: 1\ninks: white, red, gold\nflash: white, red") == """
@@ -49,7 +51,7 @@ test "a loop is shown as the job file would write it" {
 
 test "the sheet numbers an ink's coats, and shows a revolution in which nothing works" {
   job = Job { stations: 2, dryers: 1, inks: [Ink { name: "white", coats: 2 }] }
-  expect setup_sheet(job, planner.best_plan(job)) == """
+  expect report_on(job) == """
     3 revolutions, with 1 screen and 1 dryer
 
     Layout
@@ -64,6 +66,25 @@ test "the sheet numbers an ink's coats, and shows a revolution in which nothing 
 
     Revolution 3 (other stations idle)
       1  print white (coat 2 of 2)
+
+    """
+}
+
+test "the sheet names the skipped inks in its second line, and nowhere else" {
+  inks: List<Ink> = [
+    Ink { name: "white", coats: 2, needs_flash: true, is_skipped: true },
+    Ink { name: "red", after: [0] },
+    Ink { name: "gold", is_skipped: true },
+  ]
+  expect report_on(Job { stations: 1, dryers: 0, inks }) == """
+    1 revolution, with 1 screen and 0 dryers
+    Skipped: white, gold
+
+    Layout
+      1  screen: red
+
+    Revolution 1 (other stations idle)
+      1  print red
 
     """
 }

@@ -6,6 +6,7 @@ import ./job_file
 import ./model
 import ./planner
 import ./report
+import ./skips { Run }
 
 // The job as the test wrote it. An ink's name is "ink" and its index.
 type Request {
@@ -45,8 +46,9 @@ fn Request.job(self) -> Job {
 // The sheet, or the reason that there's none.
 fn Request.answer(self) -> Text {
   parsed = job_file.parse(@job_text()) catch _ { panic("the job file has no mistake") }
-  found = planner.best_plan(parsed) catch refusal { return report.explanation(parsed, refusal) }
-  report.setup_sheet(parsed, found)
+  run = Run(parsed)
+  found = planner.best_plan(run.job()) catch refusal { return report.explanation(run, refusal) }
+  report.setup_sheet(run, found)
 }
 
 fn counted(count: Int, noun: Str) -> Text {
