@@ -16,6 +16,7 @@ pub type Problem =
   | bad_station_count
   | bad_dryer_count
   | no_inks
+  | every_ink_skipped
   | blank_name
   | bad_name(Text)
   | hash_in_name(Text)
@@ -27,7 +28,7 @@ pub type Problem =
   | bad_coats
   | conflicting_coats(name: Text, first: CoatCount, second: CoatCount)
 
-pub type Key = stations | dryers | inks | coats | flash | order
+pub type Key = stations | dryers | inks | coats | flash | order | skip
 
 type Entry { line: Int, key: Key, value: Str }
 
@@ -146,6 +147,7 @@ fn Draft.apply(edit self, entry: Entry) {
     :coats => @add_coats(entry.value)
     :flash => @add_flashes(entry.value)
     :order => @add_order(entry.value)
+    :skip => @add_skips(entry.value)
   }
 }
 
@@ -197,6 +199,10 @@ fn Draft.add_flashes(edit self, list: Str) {
   for ink in @find_inks(list) { @inks[ink].needs_flash = true }
 }
 
+fn Draft.add_skips(edit self, list: Str) {
+  for ink in @find_inks(list) { @inks[ink].is_skipped = true }
+}
+
 // In "a, b < c < d", each ink goes down before those in the next group.
 fn Draft.add_order(edit self, value: Str) {
   claim if succeeds { extends(@inks, old @inks) and keeps(@inks, :order, value) }
@@ -231,6 +237,7 @@ fn Draft.finish(take self) -> Job {
   stations = @stations else fail Problem.missing_key(:stations)
   dryers = @dryers else fail Problem.missing_key(:dryers)
   if @inks.is_empty() { fail Problem.no_inks }
+  if @inks.all(ink => ink.is_skipped) { fail Problem.every_ink_skipped }
 
   // allow(slow-guard): Job's rule about indexes is checked once, as the file is read.
   Job { stations, dryers, inks: @inks }
@@ -298,12 +305,13 @@ pub fn Problem.message(self) -> Text {
     :stray_line_break => "there's a line break inside this line: end each line with LF or CR LF"
     :no_colon => "expected a key, a colon and a value, as in \"stations: 8\""
     :unknown_key(name) =>
-      "\"{name}\" isn't a key: use stations, dryers, inks, coats, flash or order"
+      "\"{name}\" isn't a key: use stations, dryers, inks, coats, flash, order or skip"
     :repeated_key(key) => "there's already a \"{key.name}:\" line"
     :missing_key(key) => "there's no \"{key.name}:\" line"
     :bad_station_count => "stations has to be a whole number, 1 or more"
     :bad_dryer_count => "dryers has to be a whole number, 0 or more"
     :no_inks => "the job has no inks: list them as in \"inks: white, red\""
+    :every_ink_skipped => "every ink is skipped, so there's nothing to print"
     :blank_name => "an ink's name is missing"
     :bad_name(name) => "\"{name}\" can't name an ink, since it has a < or a control character"
     :hash_in_name(name) =>

@@ -10,12 +10,13 @@ const sample = """
   coats: 2 of white base, 9 of black
   flash: white base, Blue #2
   order: white base < orange, Blue #2 < black
+  skip: orange
   """
 
 test "every part of the format is read" {
   inks: List<Ink> = [
     Ink { name: "white base", coats: 2, needs_flash: true },
-    Ink { name: "orange", after: [0] },
+    Ink { name: "orange", after: [0], is_skipped: true },
     Ink { name: "Blue #2", needs_flash: true, after: [0] },
     Ink { name: "black", coats: 9, after: [1, 2] },
   ]
@@ -27,8 +28,8 @@ test "the order of lines, their endings, spacing and a byte-order mark don't mat
     == parse(press + "inks: a, b\nflash: a\norder: a < b\n")
 }
 
-test "coats, flash and order may be left blank" {
-  expect parse(press + "inks: a\ncoats:\nflash:\norder:") == parse(press + "inks: a")
+test "coats, flash, order and skip may be left blank" {
+  expect parse(press + "inks: a\ncoats:\nflash:\norder:\nskip:") == parse(press + "inks: a")
 }
 
 fn mistake_in(text: Str) -> Mistake? {
@@ -54,6 +55,9 @@ test "a mistake is reported with its line" {
     ("order: a, b", :order_without_sign),
     ("order: a < < b", :blank_name),
     ("order: a <", :blank_name),
+    ("skip: A", :unknown_ink("A")),
+    ("skip: a,", :blank_name),
+    ("skip: a < b", :bad_name("a < b")),
   ]
   for (line, problem) in cases {
     expect mistake_in(press + "inks: a, b\n\n" + line) == Mistake { line: 5, problem }
@@ -88,7 +92,7 @@ test "an ink can't be given two counts of coats" {
     == Mistake { line: 4, problem }
 }
 
-// Tries the name on an inks line, a coats line and a flash line, and at each end of an order.
+// Tries the name on an inks line, a coats, a flash and a skip line, and at each end of an order.
 fn expect_bad_name(name: Str, problem: Problem) {
   for line in [
     "inks: b, {name}",
@@ -96,6 +100,7 @@ fn expect_bad_name(name: Str, problem: Problem) {
     "flash: {name}, a",
     "order: {name} < a",
     "order: a < {name}",
+    "skip: {name}",
   ] {
     expect mistake_in("{press}inks: a\n{line}") == Mistake { line: 4, problem }
   }
@@ -104,6 +109,7 @@ fn expect_bad_name(name: Str, problem: Problem) {
 fn expect_good_name(name: Str) {
   job = parse("{press}inks: {name}, a\ncoats: 2 of {name}\nflash: {name}\norder: {name} < a")
   expect job.inks == [Ink { name, coats: 2, needs_flash: true }, Ink { name: "a", after: [0] }]
+  expect parse("{press}inks: {name}, a\nskip: {name}").inks[0].is_skipped
 }
 
 test "a colon in a name needs a digit on each side" {
@@ -168,10 +174,20 @@ test "stations, dryers and inks are required" {
   expect mistake_in(press + "inks:") == Mistake { line: none, problem: :no_inks }
 }
 
+test "skipping every ink is only reported if the file has no other mistake" {
+  lines = "skip: b, a\ninks: a, b\n"
+  expect mistake_in(press + lines) == Mistake { line: none, problem: :every_ink_skipped }
+  expect mistake_in(lines) == Mistake { line: none, problem: :missing_key(:stations) }
+  expect mistake_in("{lines}stations: 8") == Mistake { line: none, problem: :missing_key(:dryers) }
+  expect mistake_in("{press}{lines}order: a") == Mistake { line: 5, problem: :order_without_sign }
+  expect mistake_in(press + "skip:") == Mistake { line: none, problem: :no_inks }
+}
+
 test Problem.message {
   :stray_line_break       => "there's a line break inside this line: end each line with LF or CR LF"
   :no_colon               => `expected a key, a colon and a value, as in "stations: 8"`
-  :unknown_key("ink")     => `"ink" isn't a key: use stations, dryers, inks, coats, flash or order`
+  :unknown_key("ink")     =>
+    `"ink" isn't a key: use stations, dryers, inks, coats, flash, order or skip`
   :repeated_key(:dryers)  => `there's already a "dryers:" line`
   :missing_key(:stations) => `there's no "stations:" line`
   :bad_station_count      => "stations has to be a whole number, 1 or more"

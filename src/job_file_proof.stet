@@ -36,6 +36,11 @@ spec fn keeps(inks: [Ink], key: Key, value: Str) -> Bool {
         any ink in inks { ink.name == name and ink.needs_flash }
       }
     }
+    :skip => every name: Text {
+      if has_name(value, name) {
+        any ink in inks { ink.name == name and ink.is_skipped }
+      }
+    }
     :order => every i, first in value.split('<') {
       every j, second in value.split('<') {
         if j == i + 1 { group_goes_before(inks, first, second) }

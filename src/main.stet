@@ -18,6 +18,7 @@ import ./skips { Run }
 //     coats: 2 of white
 //     flash: white, gold
 //     order: white < red, gold < black
+//     skip: gold
 data Options {
   job: cli.FileOrDash?,  // the job file, or standard input if there's none
 }

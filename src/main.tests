@@ -314,6 +314,137 @@ test "a mistake on a coats line is pointed out" with scenarios {
   })
 }
 
+test "the white base is skipped for light shirts" with scenarios {
+  input = """
+    stations: 8
+    dryers: 2
+    inks: white base, red, gold, navy, black
+    flash: white base, gold
+    order: white base < red, gold, navy < black
+    skip: white base
+    """
+  stdout = """
+    1 revolution, with 4 screens and 1 dryer
+    Skipped: white base
+
+    Layout
+        1  screen: red
+        2  screen: gold
+        3  dryer
+        4  empty
+        5  screen: navy
+        6  screen: black
+      7-8  empty
+
+    Revolution 1 (other stations idle)
+        1  print red
+        2  print gold
+        3  flash
+        5  print navy
+        6  print black
+
+    """
+  with_tool(() => {
+    expect run_command("", input: input) == CommandResult { stdout }
+  })
+}
+
+test "skipped inks need no dryer or station, and are named once, as listed" with scenarios {
+  input = """
+    skip: black
+    stations: 3
+    dryers: 0
+    skip:
+    inks: white base, red, gold, navy, black
+    coats: 2 of white base
+    flash: white base
+    order: white base < red, gold, navy < black
+    skip: white base, black
+    """
+  stdout = """
+    1 revolution, with 3 screens and 0 dryers
+    Skipped: white base, black
+
+    Layout
+      1  screen: red
+      2  screen: gold
+      3  screen: navy
+
+    Revolution 1 (other stations idle)
+      1  print red
+      2  print gold
+      3  print navy
+
+    """
+  with_tool(() => {
+    expect run_command("", input: input) == CommandResult { stdout }
+  })
+}
+
+test "the inks that aren't skipped keep their coats and flashes" with scenarios {
+  input = """
+    stations: 4
+    dryers: 1
+    inks: white, glitter, red
+    coats: 2 of white, 3 of glitter
+    flash: white, glitter
+    order: white < glitter, red
+    skip: glitter
+    """
+  stdout = """
+    2 revolutions, with 2 screens and 1 dryer
+    Skipped: glitter
+
+    Layout
+      1  screen: white
+      2  dryer
+      3  empty
+      4  screen: red
+
+    Revolution 1 (other stations idle)
+      1  print white (coat 1 of 2)
+      2  flash
+
+    Revolution 2 (other stations idle)
+      1  print white (coat 2 of 2)
+      2  flash
+      4  print red
+
+    """
+  with_tool(() => {
+    expect run_command("", input: input) == CommandResult { stdout }
+  })
+}
+
+test "a refusal for no dryer or too few stations leaves out the skipped inks" with scenarios {
+  inks = "inks: white base, red, gold, navy, black\nskip: white base"
+  with_tool(() => {
+    expect run_command("", input: "stations: 8\ndryers: 0\n{inks}\nflash: white base, gold\n")
+      == failure(1, "the job can't fit: there's no dryer to flash gold")
+    expect run_command("", input: "stations: 3\ndryers: 1\n{inks}\nflash: white base\n")
+      == failure(1, "the job can't fit: it needs 4 stations, for 4 screens, and the press has 3")
+  })
+}
+
+test "a mistake in a job with skip lines is pointed out" with scenarios {
+  with_tool(() => {
+    expect run_on_six_stations("inks: white, red\nskip: White")
+      == failure(2, `line 4: "White" isn't on an "inks:" line`)
+    expect run_on_six_stations("inks: white, red\nskip: red\nskip: white")
+      == failure(2, "every ink is skipped, so there's nothing to print")
+    expect run_on_six_stations("inks: white, red\nskip: white\ncoats: 2 of white, 3 of white")
+      == failure(2, `line 5: "white" is given both 2 and 3 coats`)
+  })
+}
+
+test "white still goes under black when the ink between them is skipped" with scenarios {
+  order = each("order: white < red < black", "order: red < black\norder: white < red")
+  with_tool(() => {
+    planned = run_on_six_stations("inks: black, red, white\n{order}\nskip: red")
+    expect planned.stdout.ends_with("  1  print white\n    2  print black\n")
+  })
+}
+
 test "a control character in the job file doesn't reach the terminal" with scenarios {
   with_tool(() => {
     refused = run_command("", input: job_text + "inks: \u{1b}[2J")
