@@ -86,8 +86,9 @@ inline fn add_work(edit revolutions: List<List<Row>>, stop: Stop, take text: Tex
 pub fn explanation(run: Run, refusal: Refusal) -> Text {
   job = run.job()
   match refusal {
-    :order_loop(inks) => {
-      names = ([inks[0]] + inks.reversed()).map(ink => job.inks[ink].name)
+    :order_loop(circle) => {
+      inks = run.listed_circle(circle)
+      names = ([inks[0]] + inks.reversed()).map(ink => run.listed.inks[ink].name)
       "its ink order goes in a circle: {names.join(" < ")}"
     }
     :no_dryer => {

@@ -88,3 +88,20 @@ test "the sheet names the skipped inks in its second line, and nowhere else" {
 
     """
 }
+
+test "a circle is shown with the fewest skipped inks that it has to pass through" {
+  press = "stations: 8\ndryers: 0\ninks: s, t, a, u, b\nskip: s, t, u\n"
+  circle = "its ink order goes in a circle:"
+  expect report_for(press + "order: a < t < s < b < u < a") == "{circle} a < t < s < b < u < a"
+  expect report_for(press + "order: s < b < s") == "{circle} b < s < b"
+  expect report_for(press + "order: a < s < b < a < b") == "{circle} a < b < a"
+  expect report_for(press + "order: a < s < t < a < u < a") == "{circle} a < u < a"
+  expect report_for(press + "order: a < {each("t, u", "u, t")} < a") == "{circle} a < t < a"
+}
+
+test "a circle of skipped inks doesn't stop the run, and isn't given as a reason" {
+  press = "stations: 8\ndryers: 0\ninks: s, t, a, b\nskip: s, t\n"
+  expect report_for(press + "order: b < s < t < s < a") == report_for(press + "order: b < a")
+  expect report_for(press + "order: s < t < s\norder: a < b < a")
+    == "its ink order goes in a circle: a < b < a"
+}
