@@ -19,7 +19,16 @@ table Name | text: Str {
 type Group = List<Name> where 1 <= it.size <= 3
 type Chain = List<Group> where 2 <= it.size <= 4
 type Counts = List<(CoatCount, Name)> where it.size <= 3
-type Line = inks(List<Name>) | coats(Counts) | flash(Group) | order(Chain) | comment(Name) | blank
+type Skips = List<Name> where it.size <= 3
+
+type Line =
+  | inks(List<Name>)
+  | coats(Counts)
+  | flash(Group)
+  | order(Chain)
+  | skip(Skips)
+  | comment(Name)
+  | blank
 
 fn listed_names(lines: [Line]) -> List<Name> {
   lines.flat_map(line => if line is :inks(names) { copy names } else { [] })
@@ -36,16 +45,19 @@ fn coats_of(lines: [Line], name: Name) -> CoatCount {
   1
 }
 
-// The same lines, changed so that every name is listed exactly once, and has one count of coats.
+// The same lines, changed so that every name is listed exactly once and has one count of coats, and
+// so that some ink isn't skipped.
 fn listing_each_once(take lines: List<Line>) -> List<Line> {
   var seen = Set<Name>()
   lines.insert(Sim.below(lines.size + 1), :inks(copy Name.all))
   drawn = copy lines
+  printed = sim.one_of(Name.all)
   for edit line in lines {
     if line is :coats(items) {
       line = :coats(items.map(((_, name)) => (coats_of(drawn, name), name)))
     }
 
+    if line is :skip(names) { line = :skip(names.filter(name => name != printed)) }
     if edit line is :inks(names) { names.retain(name => seen.add(name)) }
   }
 
@@ -71,6 +83,7 @@ fn Line.text(self) -> Text {
       "{padded("coats")}:{items.map(((count, name)) => coats_text(count, name)).join(",")}"
     :flash(names) => "{padded("flash")}:{group_text(names)}"
     :order(chain) => "{padded("order")}:{chain.map(group => group_text(group)).join("<")}"
+    :skip(names) => "{padded("skip")}:{group_text(names)}"
     :comment(name) => padded("# flash: {name.text}")
     :blank => padded("")
   }
@@ -93,7 +106,7 @@ fn Line.puts_before(self, earlier: Name, later: Name) -> Bool {
   any at in 1..chain.size { chain[at - 1].has(earlier) and chain[at].has(later) }
 }
 
-test "a job has just the inks, coats, flashes and orders that its file gives" (
+test "a job has just the inks, coats, flashes, orders and skips that its file gives" (
   drawn: List<Line>,
   more_stations: u32,
   dryers: u32,
@@ -109,6 +122,7 @@ test "a job has just the inks, coats, flashes and orders that its file gives" (
     expect ink.name == name.text
     expect ink.coats == coats_of(lines, name)
     expect ink.needs_flash == lines.any(line => line is :flash(group) and group.has(name))
+    expect ink.is_skipped == lines.any(line => line is :skip(group) and group.has(name))
     for other, earlier in names {
       expect ink.after.has(other) == lines.any(line => line.puts_before(earlier, name))
     }
@@ -129,6 +143,7 @@ test "a mistake is reported with its line, whatever is around it" (drawn: List<L
     ("order: red, < Réd", :blank_name),
     ("order: red < Réd <", :blank_name),
     ("order: red, Réd", :order_without_sign),
+    ("skip: red, RED", :unknown_ink("RED")),
   ]
   good = line_texts(listing_each_once(drawn), 8, 1)
   for (bad, problem) in cases {
@@ -157,7 +172,7 @@ test "a line that has another run into it is refused, whatever their keys" (draw
   texts = line_texts(listing_each_once(drawn), 8, 1)
   for next in [
     "stations:8", "dryers: 1", "inks: gold", "coats:2 of red", "flash: red", "flash:",
-    "order: red < #9",
+    "order: red < #9", "skip: red", "skip:",
   ] {
     expect_refused_on_each_line(texts, padded(next))
   }
@@ -217,7 +232,7 @@ test "a list is refused just if it has one ink twice, however each is typed" (sh
   }
 }
 
-test "a count of coats, a flash or an order has to spell its ink just as it's listed" (
+test "a count of coats, a flash, an order or a skip has to spell its ink just as it's listed" (
   shade: Shade,
 ) {
   (listed, named) = (shade.typed(), shade.typed())
@@ -226,6 +241,7 @@ test "a count of coats, a flash or an order has to spell its ink just as it's li
     "flash: {named}",
     "order: {named} < black",
     "order: black < {named}",
+    "skip: {named}",
   ] {
     text = "stations: 8\ndryers: 1\ninks: {listed}, black\n{line}"
     if named == listed {

@@ -44,12 +44,14 @@ fn Request.job(self) -> Job {
 }
 
 // The sheet, or the reason that there's none.
-fn Request.answer(self) -> Text {
-  parsed = job_file.parse(@job_text()) catch _ { panic("the job file has no mistake") }
+fn answer_to(job_text: Str) -> Text {
+  parsed = job_file.parse(job_text) catch _ { panic("the job file has no mistake") }
   run = Run(parsed)
   found = planner.best_plan(run.job()) catch refusal { return report.explanation(run, refusal) }
   report.setup_sheet(run, found)
 }
+
+fn Request.answer(self) -> Text { answer_to(@job_text()) }
 
 fn counted(count: Int, noun: Str) -> Text {
   if count == 1 { "1 {noun}" } else { "{count} {noun}s" }
@@ -343,5 +345,70 @@ test "moving and repeating order lines doesn't change the answer" (drawn: Drawn)
     }
 
     expect Request { ..whole, rules: moved }.answer() == Request { ..whole, rules }.answer()
+  }
+}
+
+// The job file as the operator would have had to write it without a skip line. It has every order
+// that the whole job puts between two of the inks that are left.
+fn Request.text_with_only(self, left: [Size]) -> Text {
+  whole = @job()
+  var text = "stations: {@stations}\ndryers: {@dryers}\n"
+  for ink in left {
+    text.add("inks: ink{ink}\ncoats: {@coats_of(ink)} of ink{ink}\n")
+    if @flashes[ink] { text.add("flash: ink{ink}\n") }
+    for earlier in left {
+      if model.follows(whole, ink, earlier) { text.add("order: ink{earlier} < ink{ink}\n") }
+    }
+  }
+
+  text
+}
+
+fn expect_as_if_taken_out(request: Request, left: [Size], skipped: [Size]) {
+  names = skipped.map(ink => "ink{ink}").join(", ")
+  answer = answer_to("skip: {names}\n{request.job_text()}")
+  if left.any(ink => model.follows(request.job(), ink, ink)) {
+    expect_true_circle(request, answer)
+    expect left.any(ink => answer.contains(": ink{ink} <"))
+    return
+  }
+
+  by_hand = answer_to(request.text_with_only(left))
+  if not skipped.is_empty() and by_hand.cut('\n') is (counts, some(rest)) {
+    expect answer == "{counts}\nSkipped: {names}\n{rest}"
+  } else {
+    expect answer == by_hand
+  }
+}
+
+test "skipping inks gives the answer for a file that never had them, but has the same order" (
+  inks: [(Bool, Few, FewCoats); 7],
+  pairs: List<(u8, u8)>,
+  room: Few,
+  dryers: Few,
+) {
+  all = List.filled_by(inks.size, ink => Size(ink))
+  printed = Sim.below(inks.size)
+  left = all.filter(ink => ink == printed or Sim.below(2) == 0)
+  rules = pairs.map(((a, b)) => (Int(a) % inks.size, Int(b) % inks.size))
+  ranked = rules.filter(((a, b)) => inks[a].1 < inks[b].1)
+  among_skipped = rules.filter(((a, b)) => not left.has(a) and not left.has(b))
+  for some_rules in [rules, ranked, ranked + rules.first_items(1), ranked + among_skipped] {
+    request = Request {
+      stations: left.size + room,
+      dryers,
+      flashes: inks.map(ink => ink.0),
+      rules: some_rules,
+      coats: inks.map(ink => CoatCount(ink.2)),
+    }
+
+    expect_as_if_taken_out(request, left, all.filter(ink => not left.has(ink)))
+  }
+}
+
+test "an empty skip line doesn't change the answer" (drawn: Drawn, coats: List<CoatCount>) {
+  whole = Request { ..drawn.request(), coats }
+  for request in [whole, Request { ..whole, rules: whole.rules.filter(((a, b)) => a > b) }] {
+    expect answer_to(request.job_text() + "skip:") == request.answer()
   }
 }

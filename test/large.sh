@@ -36,6 +36,25 @@ expect_summary_with_coats() {
 expect_summary_with_coats 100001 1 '900,008 revolutions, with 100,000 screens and 1 dryer'
 expect_summary_with_coats $most $most '800,001 revolutions, with 100,000 screens and 100,000 dryers'
 
+# Skips each ink whose number isn't a multiple of $1. The rest still go down from last to first.
+expect_order_with_skips() {
+  { chain $most $most; seq $inks | awk -v step="$1" '$1 % step { print "skip: ink" $1 }'; } |
+    "$PROGRAM" > out
+  seq -f 'ink%.0f' $inks "-$1" 1 > expected
+  sed -n 's/.*  print //p' out | cmp - expected
+  [ "$(sed -n 's/^Skipped: //p' out | wc -w)" -eq $((inks - inks / $1)) ]
+}
+
+expect_order_with_skips 2
+expect_order_with_skips 50000
+
+# A circle goes through all the inks, and only one of them is printed.
+code=0
+{ chain $most 1; echo "order: ink1 < ink$inks"; seq -f 'skip: ink%.0f' 2 $inks; } |
+  "$PROGRAM" 2> err || code=$?
+[ $code = 1 ]
+grep -q "goes in a circle: ink1 < ink$inks < ink$((inks - 1)) < " err
+
 # One ink pulls all the others ahead of it, and its order names them from last to first.
 awk -v most=$most -v inks=$inks 'BEGIN {
   print "stations: " most "\ndryers: 0\ninks: top"
