@@ -51,7 +51,7 @@ type Draft {
   }
 
 pub fn parse(text: Str) -> Job {
-  // No ink, flash or order in the file is lost, and each name stands for one ink.
+  // No ink, flash, order or skip in the file is lost, and each name stands for one ink.
   claim if succeeds {
     every line in text.trim_prefix("\u{feff}").lines() { keeps_line(result.inks, line) }
   }
@@ -72,6 +72,9 @@ pub fn parse(text: Str) -> Job {
 
   // No ink is listed twice, however it's typed.
   claim if succeeds { result.inks.all_distinct(ink => plain_spelling(ink.name)) }
+
+  // There's something to print.
+  claim if succeeds { result.inks.any(ink => not ink.is_skipped) }
 
   entries = read_entries(text)
 
@@ -200,6 +203,8 @@ fn Draft.add_flashes(edit self, list: Str) {
 }
 
 fn Draft.add_skips(edit self, list: Str) {
+  claim if succeeds { extends(@inks, old @inks) and keeps(@inks, :skip, list) }
+
   for ink in @find_inks(list) { @inks[ink].is_skipped = true }
 }
 

@@ -49,12 +49,12 @@ spec fn keeps(inks: [Ink], key: Key, value: Str) -> Bool {
   }
 }
 
-spec fn is_skipped(line: Str) -> Bool {
+spec fn is_ignored(line: Str) -> Bool {
   unicode.trim(line).is_empty() or unicode.trim(line).starts_with("#")
 }
 
 spec fn keeps_line(inks: [Ink], line: Str) -> Bool {
-  if is_skipped(line) { return true }
+  if is_ignored(line) { return true }
   (before, some(after)) = unicode.trim(line).cut(':') else return false
   Key.from_name(unicode.trim(before)) is some(key) and keeps(inks, key, unicode.trim(after))
 }
@@ -68,7 +68,7 @@ spec fn has_coats(inks: [Ink], list: Str) -> Bool {
 }
 
 spec fn keeps_coats(inks: [Ink], line: Str) -> Bool {
-  if is_skipped(line) { return true }
+  if is_ignored(line) { return true }
   (before, some(after)) = unicode.trim(line).cut(':') else return false
   Key.from_name(unicode.trim(before)) != Key.coats or has_coats(inks, unicode.trim(after))
 }
@@ -86,7 +86,7 @@ spec fn has_counts_of(counts: Map<Text, CoatCount>, earlier: Map<Text, CoatCount
 }
 
 spec fn is_entered(entries: [Entry], line: Str) -> Bool {
-  if is_skipped(line) { return true }
+  if is_ignored(line) { return true }
   (before, some(after)) = unicode.trim(line).cut(':') else return false
   any entry in entries {
     Key.from_name(unicode.trim(before)) == entry.key and entry.value == unicode.trim(after)
@@ -112,6 +112,7 @@ spec fn extends(inks: [Ink], earlier: [Ink]) -> Bool {
   inks.size >= earlier.size and every at, was in earlier {
     inks[at].name == was.name
       and (inks[at].needs_flash or not was.needs_flash)
+      and (inks[at].is_skipped or not was.is_skipped)
       and every index in was.after { inks[at].after.has(index) }
   }
 }

@@ -11,6 +11,11 @@ pub fn setup_sheet(run: Run, plan: Plan) -> Text {
   proved require is_valid(run.job(), plan)
   claim never panics
 
+  // The sheet says what was skipped.
+  claim if run.listed.inks.any(ink => ink.is_skipped) {
+    result.contains("\nSkipped: {run.skipped_names().join(", ")}\n")
+  }
+
   job = run.job()
   layout = layout_rows(job, plan)
   var width = 0
@@ -20,19 +25,29 @@ pub fn setup_sheet(run: Run, plan: Plan) -> Text {
   screens = job.inks.size.with_noun("screen", "screens")
   dryers = plan.dryer_stations.size.with_noun("dryer", "dryers")
   var sheet = "{revolutions}, with {screens} and {dryers}\n"
+  spec first_line_end = sheet.size - 1
   skipped = run.skipped_names()
   if not skipped.is_empty() { sheet.add("Skipped: {skipped.join(", ")}\n") }
 
+  spec heading = sheet
   add_section(edit sheet, "Layout", layout, width)
   for index, rows in revolution_rows(job, plan) {
+    invariant sheet.starts_with(heading)
+
     idle = if rows.is_empty() { "all" } else { "other" }
     add_section(edit sheet, "Revolution {index + 1} ({idle} stations idle)", rows, width)
+  }
+
+  prove if not skipped.is_empty() {
+    appears_at(sheet.bytes, "\nSkipped: {skipped.join(", ")}\n".bytes, first_line_end)
   }
 
   sheet
 }
 
 fn add_section(edit sheet: Text, title: Str, rows: [Row], width: Size) {
+  claim sheet.starts_with(old sheet)
+
   sheet.add("\n{title}\n")
   for row in rows { sheet.add("  {row.stations.pad_start(width)}  {row.text}\n") }
 }

@@ -1,5 +1,8 @@
 // Takes the skipped inks out of a job, which leaves an ordinary job for the planner.
 import ./job { Ink, Job }
+import ./plan { must_follow }
+
+part skips_proof
 
 // One run of a job.
 pub type Run {
@@ -8,7 +11,19 @@ pub type Run {
 }
 
 pub fn Run.new(take listed: Job) -> Run {
-  require listed.inks.any(ink => not ink.is_skipped)
+  proved require listed.inks.any(ink => not ink.is_skipped)
+  claim result.listed == listed
+  claim has_just_printed(listed, printed_inks(listed), result.job())
+  claim has_same_order(listed, printed_inks(listed), result.job())
+
+  // The planner can't give a skipped ink a screen or a flash, since it never hears of one.
+  claim every ink in result.job().inks {
+    any kept in listed.inks { kept.name == ink.name and not kept.is_skipped }
+  }
+
+  claim if listed.inks.all(ink => not ink.is_skipped) { result.job() == listed }
+  claim never panics
+  claim terminates
 
   left = if listed.inks.any(ink => ink.is_skipped) { without_skipped(listed) } else { none }
   Run { listed, left }
@@ -18,6 +33,10 @@ pub fn Run.new(take listed: Job) -> Run {
 pub fn Run.job(self) -> read Job { @left else @listed }
 
 pub fn Run.skipped_names(self) -> List<Text> {
+  claim every name: Text {
+    result.has(name) == any ink in @listed.inks { ink.is_skipped and ink.name == name }
+  }
+
   @listed.inks.filter(ink => ink.is_skipped).map(ink => ink.name)
 }
 
@@ -36,19 +55,43 @@ pub fn Run.listed_circle(self, circle: [Size]) -> List<Size> {
 }
 
 fn without_skipped(job: Job) -> Job {
+  proved require job.inks.any(ink => not ink.is_skipped)
+  claim has_just_printed(job, printed_inks(job), result)
+  claim has_same_order(job, printed_inks(job), result)
+  claim never panics
+  claim terminates
+
   printed = printed_inks(job)
   var places = List.filled(job.inks.size, Size(0))
-  for place, ink in printed { places[ink] = place }
+  for place, ink in printed {
+    invariant every done in 0..place { places[printed[done]] == done }
 
-  inks = printed.map(ink => {
-    under = inks_under(job, ink).keys().filter(earlier => not job.inks[earlier].is_skipped)
-    Ink { ..job.inks[ink], after: under.map(earlier => places[earlier]) }
-  })
+    places[ink] = place
+  }
 
-  Job { stations: job.stations, dryers: job.dryers, inks }
+  inks = printed.map(ink => Ink { ..job.inks[ink], after: places_under(job, places, ink) })
+  left = Job { stations: job.stations, dryers: job.dryers, inks }
+  proof keeps_order(job, printed, places, left)
+  left
+}
+
+// The new places of the printed inks that `top` has to follow.
+fn places_under(job: Job, places: [Size], top: Size) -> List<Size> {
+  proved require top < job.inks.size and places.size == job.inks.size
+  claim lists_places_under(job, places, top, result)
+  claim never panics
+  claim terminates
+
+  under = inks_under(job, top).keys().filter(earlier => not job.inks[earlier].is_skipped)
+  under.map(earlier => places[earlier])
 }
 
 fn printed_inks(job: Job) -> List<Size> {
+  claim lists_printed(job, result)
+  claim if job.inks.all(ink => not ink.is_skipped) {
+    result.size == job.inks.size and every at, ink in result { ink == at }
+  }
+
   List.filled_by(job.inks.size, ink => Size(ink)).filter(ink => not job.inks[ink].is_skipped)
 }
 
@@ -56,11 +99,30 @@ fn printed_inks(job: Job) -> List<Size> {
 // "a < b < c", a still goes down before c when b is skipped. Each is mapped to the next ink on a
 // shortest way up to `top`. Ties go by the list of inks, and not by the order of the file's lines.
 fn inks_under(job: Job, top: Size) -> Map<Size, Size> {
+  proved require top < job.inks.size
+  claim every ink: Size { result.has(ink) == goes_under(job, ink, top) }
+  claim every ink, _ in result { ink < job.inks.size }
+  claim never panics
+  claim terminates
+
   var found = Map<Size, Size>(), queue: List<Size> = [top], at = 0
   while at < queue.size {
+    invariant 0 <= at <= queue.size <= found.size + 1
+    invariant is_search(job, top, found, queue)
+    invariant every done in 0..at { has_all_after(job, found, queue[done]) }
+    decreases job.inks.size + 1 - at
+
+    proof pigeonhole_in_range(found.keys(), ink => ink, 0, job.inks.size)
     later = queue[at]
-    for earlier in job.inks[later].after.sorted() {
+    directly_under = job.inks[later].after.sorted()
+    for seen, earlier in directly_under {
+      invariant at < queue.size <= found.size + 1 and queue[at] == later
+      invariant is_search(job, top, found, queue)
+      invariant every done in 0..at { has_all_after(job, found, queue[done]) }
+      invariant every ink in directly_under[..seen] { found.has(ink) }
+
       if found.has(earlier) { continue }
+      proof one_step_down(job, earlier, later, top)
       found[earlier] = later
       if job.inks[earlier].is_skipped { queue.push(earlier) }
     }
@@ -68,11 +130,14 @@ fn inks_under(job: Job, top: Size) -> Map<Size, Size> {
     at += 1
   }
 
+  proof search_is_complete(job, top, found, queue)
   found
 }
 
 // The skipped inks that put `bottom` before `top`, from the top down.
 fn inks_between(job: Job, top: Size, bottom: Size) -> List<Size> {
+  require top < job.inks.size
+
   next_up = inks_under(job, top)
   var between = List<Size>(), ink = bottom
   loop {
