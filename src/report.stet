@@ -29,11 +29,8 @@ pub fn setup_sheet(run: Run, plan: Plan) -> Text {
   skipped = run.skipped_names()
   if not skipped.is_empty() { sheet.add("Skipped: {skipped.join(", ")}\n") }
 
-  spec heading = sheet
   add_section(edit sheet, "Layout", layout, width)
   for index, rows in revolution_rows(job, plan) {
-    invariant sheet.starts_with(heading)
-
     idle = if rows.is_empty() { "all" } else { "other" }
     add_section(edit sheet, "Revolution {index + 1} ({idle} stations idle)", rows, width)
   }

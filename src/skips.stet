@@ -107,9 +107,13 @@ fn inks_under(job: Job, top: Size) -> Map<Size, Size> {
 
   var found = Map<Size, Size>(), queue: List<Size> = [top], at = 0
   while at < queue.size {
-    invariant 0 <= at <= queue.size <= found.size + 1
+    // All that's found goes under `top`.
     invariant is_search(job, top, found, queue)
+
+    // Nothing is missing right under the part of the queue that's done.
     invariant every done in 0..at { has_all_after(job, found, queue[done]) }
+
+    invariant 0 <= at <= queue.size <= found.size + 1
     decreases job.inks.size + 1 - at
 
     proof pigeonhole_in_range(found.keys(), ink => ink, 0, job.inks.size)

@@ -67,15 +67,6 @@ proof fn keeps_order(job: Job, printed: [Size], places: [Size], left: Job) {
   }
 
   claim has_same_order(job, printed, left)
-
-  prove every i, earlier in printed {
-    every j, later in printed { must_follow(left, j, i) == goes_under(job, earlier, later) }
-  } by {
-    prove lists_places_under(job, places, later, left.inks[j].after)
-    prove must_follow(left, j, i) == left.inks[j].after.has(i)
-    prove every other, ink in job.inks { ink.is_skipped or places[other] != i or other == earlier }
-    prove places[earlier] == i and not job.inks[earlier].is_skipped
-  }
 }
 
 // Whether each ink that's found goes under `top`, and the queue has `top` and the skipped ones.
