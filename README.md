@@ -57,10 +57,11 @@ line, and 3 if the plan couldn't be written. A closed pipe, as after `| head`, e
 | `coats: 2 of a, 3 of b` | How many coats each of these gets, from 1 to 9. Any other ink gets one. |
 | `flash: a, b` | The last coat of each is flashed before any other ink is printed, and even if it's last. |
 | `order: a < b, c < d` | a goes down before b and c, and both of those before d. |
+| `skip: a, b` | These inks are left out of this run. They get no screen, no coats and no flash. |
 
-Lines may come in any order, and there may be several `inks`, `coats`, `flash` and `order` lines.
-Several `inks` lines make one list, from the top down. An ink can't be given two different counts of
-coats. Blank lines and lines that start with `#` are skipped.
+Lines may come in any order, and there may be several `inks`, `coats`, `flash`, `order` and `skip`
+lines. Several `inks` lines make one list, from the top down. An ink can't be given two different
+counts of coats. Blank lines and lines that start with `#` are ignored.
 
 An ink's name may have spaces, but no comma or `<`. So that a slip doesn't pass for a name, it's also
 a mistake in the file to break one of these rules. A digit is 0 to 9.
@@ -72,11 +73,11 @@ a mistake in the file to break one of these rules. A digit is 0 to 9.
 - An ink is listed only once. Two names are one ink if they differ only in capitals, in whether an
   accent was typed as one character or two, or in the amount or kind of white space between words.
   `rose` and `rosé` are two inks.
-- `coats`, `flash` and `order` lines spell a name exactly as it's listed, which is how the sheet
-  shows it.
+- `coats`, `flash`, `order` and `skip` lines spell a name exactly as it's listed, which is how the
+  sheet shows it.
 
 No rule can catch every slip: `red #2 mesh` is still a name, and `grey` and `gray` are still two inks.
-A line that's run into the end of a comment line is skipped with it.
+A line that's run into the end of a comment line is ignored with it.
 
 ## Coats
 
@@ -124,6 +125,27 @@ The shirt goes around again for the second coat:
   coats, a shirt goes right around to cool between them. That revolution counts, and is shown as
   `Revolution 2 (all stations idle)`.
 
+## Skipping an ink
+
+To leave inks out of one run, add a line, and comment it out afterward. With
+`skip: white base, gold` added to examples/tiger.job, the sheet starts:
+
+    1 revolution, with 3 screens and 0 dryers
+    Skipped: white base, gold
+
+    Layout
+        1  screen: red
+        2  screen: navy
+        3  screen: black
+      4-8  empty
+
+- A skipped ink stays on its `inks` line, and other lines may still name it. The inks that are left
+  are planned as usual, and only they count in the first line and in a refusal for dryers or stations.
+- An order holds through a skipped ink: with `a < b < c` and b skipped, a still goes down before c.
+- A circle in the order is refused if it has an ink that's printed, and not if all of its inks are
+  skipped.
+- Skipping every ink is a mistake in the file.
+
 ## How it chooses
 
 There's no search: the fewest revolutions can be counted, as src/budget.stet, src/coats.stet and
@@ -143,9 +165,16 @@ that tie:
 ## How sure it is
 
 **Proved,** for every job. A plan here flashes just the coats that need it.
-- If a job file is accepted, its job has every ink, flash and order that the file gives, in groups
-  and chains too, and an ink on a `coats` line has just the count that's read there. That job is the
-  one that's planned. Reading the count and the name from `2 of white` is only tested.
+- If a job file is accepted, its job has every ink, flash, order and skip that the file gives, in
+  groups and chains too, and an ink on a `coats` line has just the count that's read there. Reading
+  the count and the name from `2 of white` is only tested.
+- What's planned is that job without its skipped inks, and the plans and refusals below are about it.
+  It has the same press, and every other ink as listed, with its coats and its flash. One ink has to
+  follow another just if the job says so, directly or through skipped inks. If nothing is skipped,
+  it's the job as it was read.
+- If any ink is skipped, the sheet has a `Skipped:` line that names all the skipped inks and no
+  others. That it's the second line, names each once and as listed, and is absent if nothing is
+  skipped, is only tested.
 - No ink of an accepted job has a stray colon or `#` in its name, and no two are one ink typed in two
   ways. Which colons and `#`s count as stray, and which names count as one ink, is only tested.
 - The plan keeps these rules:
@@ -161,8 +190,9 @@ that tie:
   another order saves a revolution. No plan prints the same order as quickly with fewer dryers.
 - A job that's refused as not fitting has no such plan, and the planner's reason is true: the inks do
   go in a circle, or there's no dryer for a flash, or the press lacks the stations that it says.
-- Planning always ends in a plan or a refusal, and neither it nor wording the sheet panics. That
-  leaves out running out of memory, and overflowing a count of 2^63 orders.
+- Taking out the skipped inks and planning always end in a plan or a refusal, and neither they nor
+  wording the sheet panics. That leaves out running out of memory, and overflowing a count of 2^63
+  orders.
 
 The proofs assume the claims of Stet's own libraries, and use them to split and trim the file's text.
 
@@ -171,9 +201,9 @@ That check is proved to pass, so it only matters to a build that was made withou
 
 **Only tested.**
 - The rest of reading a job file: that a good file is accepted, its station and dryer counts, the
-  order of its list of inks, that nothing is added to the job, such as coats for an ink that isn't
-  given any, and the mistakes that are reported. Files are generated with groups, chains, coats, odd
-  names and lines in any order.
+  order of its list of inks, that nothing is added to the job, such as coats or a skip for an ink
+  that isn't given any, and the mistakes that are reported. Files are generated with groups, chains,
+  coats, skips, odd names and lines in any order.
 - That the rules for names catch the slips above, and allow other names. Generated files have lines
   run together, notes at the ends of lines, and inks typed with any capitals, accents and spaces.
 - That no line is hidden behind a stray line break, since the proof only ends a line at LF or CR LF.
@@ -183,7 +213,10 @@ That check is proved to pass, so it only matters to a build that was made withou
 - Which inks are moved to save a revolution, that spare stations are at the end, which reason is
   given if there are several, and that moving `order` lines or adding counts of 1 changes nothing.
   These use generated jobs.
+- That an empty `skip` line changes nothing, and which skipped inks a circle is shown to pass through.
+  Generated jobs that skip inks are also compared with files that never had those inks.
 - The words that are printed. For generated jobs, a test follows the sheet stop by stop, checks the
   counts in its first line, and checks each refusal's message against the job.
 - The exit codes, and jobs of 100,000 inks, with one coat each or nine. An order between two groups
-  takes memory for every pair of their inks, which comes to 1.5 GB for two groups of 10,000.
+  takes memory for every pair of their inks, also if it holds through skipped inks. That comes to
+  1.5 GB for two groups of 10,000, and up to 2.3 GB in a job that skips an ink.
