@@ -164,39 +164,49 @@ that tie:
 
 ## How sure it is
 
-**Proved,** for every job. A plan here flashes just the coats that need it.
-- If a job file is accepted, its job has every ink, flash, order and skip that the file gives, in
-  groups and chains too, and an ink on a `coats` line has just the count that's read there. Reading
-  the count and the name from `2 of white` is only tested.
-- What's planned is that job without its skipped inks, and the plans and refusals below are about it.
-  It has the same press, and every other ink as listed, with its coats and its flash. One ink has to
-  follow another just if the job says so, directly or through skipped inks. If nothing is skipped,
-  it's the job as it was read.
-- If any ink is skipped, the sheet has a `Skipped:` line that names all the skipped inks and no
-  others. That it's the second line, names each once and as listed, and is absent if nothing is
-  skipped, is only tested.
-- No ink of an accepted job has a stray colon or `#` in its name, and no two are one ink typed in two
-  ways. Which colons and `#`s count as stray, and which names count as one ink, is only tested.
-- The plan keeps these rules:
+The command reads the job, works out a plan or a refusal, and prints it. The planning is proved, for
+the job as it was read. The reading is partly proved. The printing is only tested, except where this
+list says otherwise, so no proof says that the sheet's stations and steps match the plan.
+
+**Proved,** about any job file that's accepted:
+- No ink, flash, order or skip outside a comment is lost. That none is added, and that the station
+  and dryer counts are read correctly, is only tested.
+- An ink on a `coats` line gets the count that's read there. Reading `2 of white` as a count and a
+  name is only tested.
+- No name has a stray colon or `#`, and no ink is listed twice. Which colons and `#`s are stray, and
+  which spellings count as one ink, is only tested.
+
+**Proved,** about skipping:
+- Just the skipped inks are left out of the plan. The press stays the same, and the other inks keep
+  their coats, their flashes and their order in the list.
+- One printed ink has to follow another only if the job says so, directly or through skipped inks,
+  and no such order is lost.
+- If nothing is skipped, the job is planned just as it was read.
+- If any ink is skipped, the sheet has a `Skipped:` line that names all of them and no others.
+
+**Proved,** about the plan for the inks that are left:
+- It keeps these rules:
   - Every ink gets exactly its coats, in a row and from one screen, after the last coats of the inks
     that have to go before it.
-  - No coat lands on the one before it until that has been flashed and has cooled.
-  - An ink that needs flashing is flashed before the next one is printed.
+  - No coat lands on an earlier coat of the same ink until that has been flashed and has cooled.
+  - An ink on a `flash` line is flashed after its last coat, before any other ink is printed. No
+    other ink's last coat is flashed.
   - Nothing is printed at the stop right after a flash, even across revolutions.
-  - Each station holds one thing, and the plan needs no more stations or dryers than the job has.
+  - Each station holds one thing, and the plan uses no more stations or dryers than the press has.
 - No plan that keeps those rules takes fewer revolutions.
 - Every flash is at the first dryer that the shirt meets after the print.
 - The inks go down as they're listed, with those that an ink has to follow pulled ahead of it, unless
-  another order saves a revolution. No plan prints the same order as quickly with fewer dryers.
-- A job that's refused as not fitting has no such plan, and the planner's reason is true: the inks do
-  go in a circle, or there's no dryer for a flash, or the press lacks the stations that it says.
-- Taking out the skipped inks and planning always end in a plan or a refusal, and neither they nor
-  wording the sheet panics. That leaves out running out of memory, and overflowing a count of 2^63
-  orders.
+  another order saves a revolution.
+- No plan prints the same order as quickly with fewer dryers.
+- A job is only refused as not fitting if no plan keeps those rules, and the reason is true: the ink
+  order goes in a circle, there's no dryer for a flash, or there are too few stations.
+- Once the file is read, there's always a plan or a refusal, and wording a plan's sheet can't crash,
+  unless memory runs out or the job has 2^63 orders. That reading the file and wording a refusal
+  don't crash is only tested.
 
-The proofs assume the claims of Stet's own libraries, and use them to split and trim the file's text.
+The proofs trust Stet's own libraries, such as those that split and trim the file's text.
 
-**Checked on every run** as well: the plan is tested against that list of rules before it's printed.
+**Checked on every run** as well: the plan is tested against its five rules above before it's printed.
 That check is proved to pass, so it only matters to a build that was made without the proofs.
 
 **Only tested.**
@@ -213,6 +223,8 @@ That check is proved to pass, so it only matters to a build that was made withou
 - Which inks are moved to save a revolution, that spare stations are at the end, which reason is
   given if there are several, and that moving `order` lines or adding counts of 1 changes nothing.
   These use generated jobs.
+- That the `Skipped:` line comes second, names each ink once and as listed, and is absent if nothing
+  is skipped.
 - That an empty `skip` line changes nothing, and which skipped inks a circle is shown to pass through.
   Generated jobs that skip inks are also compared with files that never had those inks.
 - The words that are printed. For generated jobs, a test follows the sheet stop by stop, checks the
