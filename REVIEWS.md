@@ -42,3 +42,44 @@ All but the last give a sheet with exit code 0 and no warning. Each job also has
    planned at once. Take three groups of N inks, with `order: A < S < B`, all of S skipped, and enough
    stations. N = 100 takes under 0.1 s, 1,000 takes 4 s, and 2,000 takes 38 s, against 0.2 s without
    the `skip` line. No real press has that many stations, so this isn't counted as a bug.
+
+## 2027-01-06, a second review, at 8136328
+
+**No bug found.** This one looked where the first didn't, and left README.md's proved list alone.
+
+### What was tried
+- **Old answers** (rules 10 and 12 in NOTES.md). The program was also built as it was before coats
+  (3ff0730) and before skips (c59f134). 5,000 random jobs for each gave the same output and exit code
+  as today, also with an empty `skip` line, and for the older one with counts of 1.
+- **Typing slips.** 40,000 job files had one to three characters dropped, added or changed. A separate
+  reader, written for this review, agreed on which were mistakes and on the line that was named. The
+  other 3,200 got a sheet or a refusal that was right for the job as that reader saw it.
+- **Larger jobs.** 5,000 with 17 to 70 inks, and with coats and skips, had their sheets followed stop
+  by stop, or their refusals checked.
+- **One change at a time,** to about 5,000 jobs. One more station, dryer or skip never cost a
+  revolution, one more flash never saved one, and shuffling the list of inks never changed the count.
+- **Names.** Each letter, mark, digit and symbol of Unicode 14 was put in a name. Apart from the
+  characters that README.md rules out, only the 12 marks that set the direction of text were refused,
+  as control characters. The rest came back unchanged. For 22,800 pairs of spellings, "listed twice"
+  agreed with Python's rules for capitals and accents.
+- **The command line and its streams.** About 40 odd file names and arguments, `..` after a link, and
+  files in UTF-16, UTF-32 and Latin-1. Also a job typed at a terminal or interrupted there, pipes that
+  don't block, a named pipe, a 200 s stall in the input or the output, and a limit on the output's size.
+
+### For the owner to decide
+These are besides the six above. Each follows README.md. Each job also has `stations: 6` and
+`dryers: 1`, unless it says otherwise.
+
+7. **A wrapped line is lost if it starts with an ink such as `#1`.** With `inks: #1, #2`, and `flash:`
+   with `#1` on the line below it, the sheet prints #2 on wet #1, with no warning. `#1` is a good name,
+   but there it starts a comment. With `white` in its place, the line is pointed out as a mistake.
+8. **Two orders on one line are read as one chain.** Take `stations: 5`,
+   `inks: white, red, gold, black` and `flash: red`. `order: white < red, gold < black` also puts red
+   under black, and takes 2 revolutions, where `white < red` and `gold < black` on two lines take 1.
+   `order: white < red, white < black` is refused as the circle `white < white`.
+9. **A base with no `order` line can go on top.** With `stations: 3`, `inks: white base, red` and
+   `flash: white base`, red is printed first, since that saves a revolution. The sheet doesn't point
+   out that the listed order was changed.
+10. **Two more slips pass for names,** like those in 3. `inks: white, tint 2,5%` takes three screens.
+    `inks: white, red flash：white`, with a full-width colon, gets past the rule for lines that are run
+    together, and white isn't flashed. Both show on the sheet.
