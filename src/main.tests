@@ -243,6 +243,7 @@ test "an ink with one coat goes first if that saves a revolution" with scenarios
     """
   stdout = """
     2 revolutions, with 2 screens and 1 dryer
+    Reordered for fewer revolutions: red, white
 
     Layout
       1  screen: red
@@ -442,6 +443,88 @@ test "white still goes under black when the ink between them is skipped" with sc
   with_tool(() => {
     planned = run_on_six_stations("inks: black, red, white\n{order}\nskip: red")
     expect planned.stdout.ends_with("  1  print white\n    2  print black\n")
+  })
+}
+
+test "the sheet says that the base was moved on top" with scenarios {
+  stdout = """
+    1 revolution, with 5 screens and 1 dryer
+    Reordered for fewer revolutions: red, gold, navy, black, white base
+
+    Layout
+      1  screen: red
+      2  screen: gold
+      3  screen: navy
+      4  screen: black
+      5  screen: white base
+      6  dryer
+
+    Revolution 1 (other stations idle)
+      1  print red
+      2  print gold
+      3  print navy
+      4  print black
+      5  print white base
+      6  flash
+
+    """
+  with_tool(() => {
+    expect run_on_six_stations("inks: white base, red, gold, navy, black\nflash: white base")
+      == CommandResult { stdout }
+  })
+}
+
+test "the new order comes under the skipped inks, and leaves them out" with scenarios {
+  input = "stations: 3\ndryers: 1\ninks: white base, gold, red\nflash: white base\nskip: gold\n"
+  stdout = """
+    1 revolution, with 2 screens and 1 dryer
+    Skipped: gold
+    Reordered for fewer revolutions: red, white base
+
+    Layout
+      1  screen: red
+      2  screen: white base
+      3  dryer
+
+    Revolution 1 (other stations idle)
+      1  print red
+      2  print white base
+      3  flash
+
+    """
+  with_tool(() => {
+    expect run_command("", input: input) == CommandResult { stdout }
+  })
+}
+
+test "an ink that's pulled ahead through a skipped one is in its usual order" with scenarios {
+  lines = """
+    # 1 press
+    inks: ma\u{ad}roon, gold, #1
+    #flash: gold
+    flash: #1
+    order: #1 < gold < ma\u{ad}roon
+    skip: gold
+    """
+  stdout = """
+    1 revolution, with 2 screens and 1 dryer
+    Skipped: gold
+
+    Layout
+        1  screen: #1
+        2  dryer
+        3  empty
+        4  screen: ma\u{ad}roon
+      5-6  empty
+
+    Revolution 1 (other stations idle)
+        1  print #1
+        2  flash
+        4  print ma\u{ad}roon
+
+    """
+  with_tool(() => {
+    expect run_on_six_stations(lines) == CommandResult { stdout }
   })
 }
 
