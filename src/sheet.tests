@@ -92,7 +92,13 @@ fn expect_sheet_works(request: Request, sheet: Str) {
 
   screens = counted(ring.count(held => held.starts_with("screen: ")), "screen")
   dryers = counted(ring.count(held => held == "dryer"), "dryer")
-  expect sections[0] == "{counted(sections.size - 2, "revolution")}, with {screens} and {dryers}"
+  var heading = "{counted(sections.size - 2, "revolution")}, with {screens} and {dryers}"
+  order = printed_inks(sheet)
+  if order != model.listed_order(request.job()) {
+    heading.add("\nReordered for fewer revolutions: {order.map(ink => "ink{ink}").join(", ")}")
+  }
+
+  expect sections[0] == heading
   for index, section in sections[2..] {
     idle = if section.lines().size == 1 { "all" } else { "other" }
     expect section.lines()[0] == "Revolution {index + 1} ({idle} stations idle)"
@@ -192,7 +198,9 @@ fn expect_tie_breaks(request: Request) {
   expect revolutions == request.fewest_revolutions()
 
   var order = model.listed_order(request.job())
-  if request.in_order(order).fewest_revolutions() != revolutions {
+  is_usual_order_slower = request.in_order(order).fewest_revolutions() != revolutions
+  expect sheet.contains("Reordered") == is_usual_order_slower
+  if is_usual_order_slower {
     finishers =
       order.filter(ink => request.flashes[ink] and request.rules.all(rule => rule.0 != ink))
     order = quicker_order(request, order, finishers)
