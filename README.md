@@ -153,7 +153,7 @@ src/one_dryer.stet explain, so even a job with thousands of inks is planned at o
 that tie:
 
 1. Inks go down as they're listed, except that those which an ink has to follow are pulled ahead of
-   it, and go down by the same rule. That order only changes if another saves a revolution:
+   it, and go down by the same rule. This usual order only changes if another saves a revolution:
    - The last listed ink that's on a `flash` line, and that no ink has to follow, is moved to the end.
    - On a full press, with just one station more than there are inks, the job also has to start with
      an ink that has the fewest coats of any, and that needn't follow another. The earliest such ink
@@ -161,6 +161,14 @@ that tie:
      one starts, and the last listed of the other inks that could end the job does so.
 2. For that order, the plan uses the fewest dryers.
 3. Stations that aren't needed are left empty at the end of the ring.
+
+If the inks leave their usual order, the sheet names each of them once, as they go down. That comes
+under its first line, or under `Skipped:` if that's there:
+
+    1 revolution, with 5 screens and 1 dryer
+    Reordered for fewer revolutions: red, gold, navy, black, white base
+
+To keep a base underneath, give it an `order` line.
 
 ## How sure it is
 
@@ -197,6 +205,8 @@ list says otherwise, so no proof says that the sheet's stations and steps match 
 - Every flash is at the first dryer that the shirt meets after the print.
 - The inks go down as they're listed, with those that an ink has to follow pulled ahead of it, unless
   another order saves a revolution.
+- The sheet has a `Reordered` line above its layout just if every plan in that usual order takes more
+  revolutions. The line's words and names are only tested.
 - No plan prints the same order as quickly with fewer dryers.
 - A job is only refused as not fitting if no plan keeps those rules, and the reason is true: the ink
   order goes in a circle, there's no dryer for a flash, or there are too few stations.
@@ -228,7 +238,8 @@ That check is proved to pass, so it only matters to a build that was made withou
 - That an empty `skip` line changes nothing, and which skipped inks a circle is shown to pass through.
   Generated jobs that skip inks are also compared with files that never had those inks.
 - The words that are printed. For generated jobs, a test follows the sheet stop by stop, checks the
-  counts in its first line, and checks each refusal's message against the job.
+  counts in its first line and the inks in its `Reordered` line, and checks each refusal's message
+  against the job.
 - The exit codes, and jobs of 100,000 inks, with one coat each or nine. An order between two groups
   takes memory for every pair of their inks, also if it holds through skipped inks. That comes to
   1.5 GB for two groups of 10,000, and up to 2.3 GB in a job that skips an ink.

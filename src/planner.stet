@@ -36,6 +36,16 @@ pub fn best_plan(job: Job) -> Plan {
       })
   }
 
+  // The plan is marked as reordered just if every plan in the listed order takes more revolutions.
+  claim if succeeds {
+    ink_order.as_listed(job) returns listed
+      and result.is_reordered == every other: Plan {
+        if is_valid(job, other) and print_order(other) == listed {
+          result.revolutions < other.revolutions
+        }
+      }
+  }
+
   // The same order can't be printed as quickly with fewer dryers.
   claim if succeeds {
     every other: Plan {
@@ -85,7 +95,8 @@ pub fn best_plan(job: Job) -> Plan {
   needed = job.inks.size + Int(needs_dryer)
   if job.stations < needed { fail Refusal.too_few_stations(needed) }
 
-  found = if one_dryer.suits(job) { with_one_dryer(job, order) } else { on_budget(job, order) }
+  var found = if one_dryer.suits(job) { with_one_dryer(job, order) } else { on_budget(job, order) }
+  found.is_reordered = found.steps.map(step => step.ink) != order
   proof valid_plan_never_prints_hot(job, found)
 
   // This is proved to pass. It stays for builds that are made without the proofs.

@@ -16,18 +16,21 @@ pub fn setup_sheet(run: Run, plan: Plan) -> Text {
     result.contains("\nSkipped: {run.skipped_names().join(", ")}\n")
   }
 
+  // Between the summary and the layout, there's the new order if there is one, and otherwise
+  // nothing.
+  claim if plan.is_reordered {
+    result.starts_with("{summary(run, plan)}{reordered_line(run.job(), plan)}\nLayout\n")
+  } else {
+    result.starts_with("{summary(run, plan)}\nLayout\n")
+  }
+
   job = run.job()
   layout = layout_rows(job, plan)
   var width = 0
   for row in layout { width = max(width, row.stations.size) }
 
-  revolutions = plan.revolutions.with_noun("revolution", "revolutions")
-  screens = job.inks.size.with_noun("screen", "screens")
-  dryers = plan.dryer_stations.size.with_noun("dryer", "dryers")
-  var sheet = "{revolutions}, with {screens} and {dryers}\n"
-  spec first_line_end = sheet.size - 1
-  skipped = run.skipped_names()
-  if not skipped.is_empty() { sheet.add("Skipped: {skipped.join(", ")}\n") }
+  var sheet = summary(run, plan)
+  if plan.is_reordered { sheet.add(reordered_line(job, plan)) }
 
   add_section(edit sheet, "Layout", layout, width)
   for index, rows in revolution_rows(job, plan) {
@@ -35,15 +38,31 @@ pub fn setup_sheet(run: Run, plan: Plan) -> Text {
     add_section(edit sheet, "Revolution {index + 1} ({idle} stations idle)", rows, width)
   }
 
-  prove if not skipped.is_empty() {
-    appears_at(sheet.bytes, "\nSkipped: {skipped.join(", ")}\n".bytes, first_line_end)
-  }
-
   sheet
 }
 
+// The sheet's first line, and the one for any skipped inks.
+fn summary(run: Run, plan: Plan) -> Text {
+  claim if run.listed.inks.any(ink => ink.is_skipped) {
+    result.ends_with("\nSkipped: {run.skipped_names().join(", ")}\n")
+  }
+
+  revolutions = plan.revolutions.with_noun("revolution", "revolutions")
+  screens = run.job().inks.size.with_noun("screen", "screens")
+  dryers = plan.dryer_stations.size.with_noun("dryer", "dryers")
+  var lines = "{revolutions}, with {screens} and {dryers}\n"
+  skipped = run.skipped_names()
+  if not skipped.is_empty() { lines.add("Skipped: {skipped.join(", ")}\n") }
+  lines
+}
+
+fn reordered_line(job: Job, plan: Plan) -> Text {
+  names = plan.steps.map(step => job.inks[step.ink].name)
+  "Reordered for fewer revolutions: {names.join(", ")}\n"
+}
+
 fn add_section(edit sheet: Text, title: Str, rows: [Row], width: Size) {
-  claim sheet.starts_with(old sheet)
+  claim sheet.starts_with("{old sheet}\n{title}\n")
 
   sheet.add("\n{title}\n")
   for row in rows { sheet.add("  {row.stations.pad_start(width)}  {row.text}\n") }
