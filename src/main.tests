@@ -77,6 +77,15 @@ test "a note at the end of a line is pointed out" with scenarios {
   })
 }
 
+test "a wrapped line that starts with an ink such as #1 is pointed out" with scenarios {
+  advice = "keep a list on one line, or put a space after a comment's #"
+  refused = failure(2, "line 5: a line can't start with # and a digit: {advice}")
+  with_tool(() => {
+    expect run_on_six_stations("inks: #1, #2\nflash:\n#1") == refused
+    expect run_on_six_stations("flash: #3\ninks: #1, #2\n  #3, mix 3:1") == refused
+  })
+}
+
 test "one ink that's typed in two ways is pointed out" with scenarios {
   with_tool(() => {
     expect run_on_six_stations("inks: white, red\ninks: Red\nflash: red")
