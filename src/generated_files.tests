@@ -185,6 +185,36 @@ test "a line that ends in a note is refused, whatever its key" (drawn: FewLines,
   }
 }
 
+test "the rest of a wrapped list is refused, whichever ink it starts with" (
+  drawn: FewLines,
+  others: List<Name>,
+) {
+  texts = line_texts(listing_each_once(drawn), 8, 1)
+  for first in Name.all {
+    at = Sim.below(texts.size + 1)
+    wrapped = file_text(texts[..at] + [group_text([first] + others)] + texts[at..])
+    expect parse(wrapped) fails mistake and mistake.line == at + 1
+  }
+}
+
+test "a line that starts with # is a comment just if no ink's name could start that way" {
+  job_text = "stations: 8\ndryers: 1\ninks: red\n"
+  printable = List.filled_by(95, at => Char(u8(32 + at)))
+  for c in printable + "²٣１\u{a0}\u{200b}".char_list() {
+    start = "#{c}1"
+    if is_accepted("{job_text}inks: {start}") {
+      expect parse(job_text + padded(start)) fails mistake and mistake.line == 4
+    } else {
+      expect parse(job_text + padded(start)) == parse(job_text)
+    }
+  }
+}
+
+fn is_accepted(text: Str) -> Bool {
+  _ = parse(text) catch _ { return false }
+  true
+}
+
 // These are all different inks, however alike they look.
 table Shade | text: Str {
   plain     | "rose"

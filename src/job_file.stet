@@ -58,6 +58,11 @@ pub fn parse(text: Str) -> Job {
 
   claim if succeeds { result.inks.all_distinct(ink => ink.name) }
 
+  // A line that starts like an ink's name doesn't pass for a comment, or for anything else.
+  claim if succeeds {
+    every line in text.trim_prefix("\u{feff}").lines() { not starts_like_name(line) }
+  }
+
   // An ink that's on a coats line has just that many coats.
   claim if succeeds {
     every line in text.trim_prefix("\u{feff}").lines() { keeps_coats(result.inks, line) }

@@ -49,8 +49,14 @@ spec fn keeps(inks: [Ink], key: Key, value: Str) -> Bool {
   }
 }
 
+// Whether the line starts as an ink such as "#1" does.
+spec fn starts_like_name(line: Str) -> Bool {
+  content = unicode.trim(line)
+  content.size >= 2 and content[0] == '#' and '0' <= content[1] <= '9'
+}
+
 spec fn is_ignored(line: Str) -> Bool {
-  unicode.trim(line).is_empty() or unicode.trim(line).starts_with("#")
+  unicode.trim(line).is_empty() or (unicode.trim(line).starts_with("#") and not starts_like_name(line))
 }
 
 spec fn keeps_line(inks: [Ink], line: Str) -> Bool {
