@@ -31,6 +31,7 @@
 12. A job that skips nothing gets the same plan or refusal as it did before there were `skip` lines,
     also if I add an empty one.
 13. The sheet says so whenever my inks were reordered to save revolutions, and never otherwise.
+14. A line that starts like an ink's name is never dropped as a comment.
 
 ## Other rules
 - A shirt goes on just before station 1 and comes off just after the last station, so any station

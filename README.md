@@ -61,7 +61,11 @@ line, and 3 if the plan couldn't be written. A closed pipe, as after `| head`, e
 
 Lines may come in any order, and there may be several `inks`, `coats`, `flash`, `order` and `skip`
 lines. Several `inks` lines make one list, from the top down. An ink can't be given two different
-counts of coats. Blank lines and lines that start with `#` are ignored.
+counts of coats.
+
+Blank lines are ignored, and so are comments, which start with `#`, as in `# 1 press` or
+`#flash: red`. But it's a mistake for a line to start with `#` right before a digit, since that could
+be the rest of a wrapped list, with an ink such as `#1`.
 
 An ink's name may have spaces, but no comma or `<`. So that a slip doesn't pass for a name, it's also
 a mistake in the file to break one of these rules. A digit is 0 to 9.
@@ -179,6 +183,7 @@ list says otherwise, so no proof says that the sheet's stations and steps match 
 **Proved,** about any job file that's accepted:
 - No ink, flash, order or skip outside a comment is lost. That none is added, and that the station
   and dryer counts are read correctly, is only tested.
+- No line starts with `#` and a digit, so no such line is taken for a comment.
 - An ink on a `coats` line gets the count that's read there. Reading `2 of white` as a count and a
   name is only tested.
 - No name has a stray colon or `#`, and no ink is listed twice. Which colons and `#`s are stray, and
@@ -225,7 +230,8 @@ That check is proved to pass, so it only matters to a build that was made withou
   that isn't given any, and the mistakes that are reported. Files are generated with groups, chains,
   coats, skips, odd names and lines in any order.
 - That the rules for names catch the slips above, and allow other names. Generated files have lines
-  run together, notes at the ends of lines, and inks typed with any capitals, accents and spaces.
+  run together, wrapped lists, notes at the ends of lines, and inks typed with any capitals, accents
+  and spaces.
 - That no line is hidden behind a stray line break, since the proof only ends a line at LF or CR LF.
   Each of Unicode's other line breaks is tried in generated files.
 - That the rules are SPEC.md's, and that an extra flash never helps: small jobs, with coats and

@@ -9,6 +9,7 @@ pub data Mistake { line: Int?, problem: Problem }
 
 pub type Problem =
   | stray_line_break
+  | starts_like_ink
   | no_colon
   | unknown_key(Text)
   | repeated_key(Key)
@@ -106,7 +107,9 @@ pub fn parse(text: Str) -> Job {
 
 fn read_entries(text: Str) -> List<Entry> {
   claim if succeeds {
-    every line in text.trim_prefix("\u{feff}").lines() { is_entered(result, line) }
+    every line in text.trim_prefix("\u{feff}").lines() {
+      is_entered(result, line) and not starts_like_name(line)
+    }
   }
 
   var entries = List<Entry>()
@@ -114,6 +117,10 @@ fn read_entries(text: Str) -> List<Entry> {
     line = index + 1
     content = unicode.trim(untrimmed)
     if content.chars.any(is_line_break) { fail Mistake { line, problem: :stray_line_break } }
+    if content.starts_with("#") and has_digit_at(content, 1) {
+      fail Mistake { line, problem: :starts_like_ink }
+    }
+
     if content.is_empty() or content.starts_with("#") { continue }
 
     (before, some(value)) = content.cut(':') else fail Mistake { line, problem: :no_colon }
@@ -313,6 +320,8 @@ fn plain_spelling(name: Str) -> Text { unicode.name_key(unicode.words(name).join
 pub fn Problem.message(self) -> Text {
   match self {
     :stray_line_break => "there's a line break inside this line: end each line with LF or CR LF"
+    :starts_like_ink => "a line can't start with # and a digit: "
+      + "keep a list on one line, or put a space after a comment's #"
     :no_colon => "expected a key, a colon and a value, as in \"stations: 8\""
     :unknown_key(name) =>
       "\"{name}\" isn't a key: use stations, dryers, inks, coats, flash, order or skip"

@@ -161,6 +161,14 @@ test "a line that an editor may show as two is refused, so that its second half 
     == Mistake { line: 4, problem: :stray_line_break }
 }
 
+test "a line that starts with # and a digit ranks as one with no colon does" {
+  (line, problem) = each(("#1", Problem.starts_like_ink), ("a1", Problem.no_colon))
+  expect mistake_in("stations: 0\ninks: a, a\n{line}\nb") == Mistake { line: 3, problem }
+  expect mistake_in("flush: a\n{line}") == Mistake { line: 1, problem: :unknown_key("flush") }
+  expect mistake_in("b\n{line}") == Mistake { line: 1, problem: :no_colon }
+  expect mistake_in("{line}\rb") == Mistake { line: 1, problem: :stray_line_break }
+}
+
 test "a count has to be a whole number in range" {
   bad = each("", "-1", "2.5", "eight", "99999999999999999999")
   expect mistake_in("stations: {bad}") == Mistake { line: 1, problem: :bad_station_count }

@@ -56,7 +56,8 @@ spec fn starts_like_name(line: Str) -> Bool {
 }
 
 spec fn is_ignored(line: Str) -> Bool {
-  unicode.trim(line).is_empty() or (unicode.trim(line).starts_with("#") and not starts_like_name(line))
+  unicode.trim(line).is_empty()
+    or (unicode.trim(line).starts_with("#") and not starts_like_name(line))
 }
 
 spec fn keeps_line(inks: [Ink], line: Str) -> Bool {
