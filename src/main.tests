@@ -99,6 +99,18 @@ test "one ink that's typed in two ways is pointed out" with scenarios {
   })
 }
 
+test "invisible characters don't make an ink" with scenarios {
+  with_tool(() => {
+    expect run_on_six_stations("inks: white, white\u{200b}, red\nskip: white")
+      == failure(2, "line 3: \"white\u{200b}\" is listed twice, first as \"white\"")
+    pasted = "Rose\u{ad}\u{301} \u{feff} base"
+    expect run_on_six_stations("inks: ros\u{e9} base, red\ninks: {pasted}")
+      == failure(2, "line 4: \"{pasted}\" is listed twice, first as \"ros\u{e9} base\"")
+    expect run_on_six_stations("inks: white, \u{200b} \u{2060}, red")
+      == failure(2, "line 3: an ink's name is missing")
+  })
+}
+
 test "names that only look like slips get their sheet" with scenarios {
   lines = """
     # Note: #1 press
