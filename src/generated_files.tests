@@ -245,8 +245,7 @@ fn Shade.typed(self) -> Text {
   typed
 }
 
-test "a list is refused just if it has one ink twice, however each is typed" (shades: Shades) {
-  names = shades.map(shade => shade.typed())
+fn expect_refused_just_if_repeated(shades: [Shade], names: [Text]) {
   var text = "stations: 8\ndryers: 1"
   for at, name in names {
     text.add(if at == 0 or Sim.below(2) == 0 { "\ninks: {name}" } else { ", {name}" })
@@ -262,10 +261,59 @@ test "a list is refused just if it has one ink twice, however each is typed" (sh
   }
 }
 
-test "a count of coats, a flash, an order or a skip has to spell its ink just as it's listed" (
-  shade: Shade,
-) {
-  (listed, named) = (shade.typed(), shade.typed())
+test "a list is refused just if it has one ink twice, however each is typed" (shades: Shades) {
+  expect_refused_just_if_repeated(shades, shades.map(shade => shade.typed()))
+}
+
+fn chars_with(property: Str) -> List<Char> {
+  ranges = unicode.property_ranges(property) else panic("Unicode has this property")
+  var chars = List<Char>()
+  for range in ranges.chunks(2) {
+    for code in range[0]..=range[1] {
+      chars.push(Char.of(u32(code)) else panic("it's a character"))
+    }
+  }
+
+  chars
+}
+
+const invisibles: List<Char> = chars_with("Default_Ignorable_Code_Point")
+
+expect invisibles.size == 4174  // This is Unicode's own count.
+
+const allowed_invisibles: List<Char> = invisibles.filter(c => not c.is_unsafe_to_print())
+
+// Pastes a few in anywhere, even between a letter and its accent.
+fn with_invisibles(text: Str) -> Text {
+  var chars = text.char_list()
+  for _ in 0..Sim.below(4) {
+    chars.insert(Sim.below(chars.size + 1), sim.one_of(allowed_invisibles))
+  }
+
+  Text.from_chars(chars)
+}
+
+test "invisible characters don't tell two inks apart, wherever they stand" (shades: Shades) {
+  expect_refused_just_if_repeated(shades, shades.map(shade => with_invisibles(shade.typed())))
+}
+
+test "no invisible character makes an ink, alone or beside a name" {
+  job_text = "stations: 8\ndryers: 1\ninks: red\n"
+  for c in invisibles {
+    cases: List<(Text, Problem)> = [
+      ("{c}", :blank_name),
+      ("{c} {c}", :blank_name),
+      ("{c} red{c}", :respelled_ink("{c} red{c}", "red")),
+    ]
+    for (name, usual) in cases {
+      problem = if c.is_unsafe_to_print() { Problem.bad_name(name) } else { usual }
+      expect parse("{job_text}inks: {name}") fails mistake
+        and mistake == Mistake { line: 4, problem }
+    }
+  }
+}
+
+fn expect_found_just_if_same(listed: Str, named: Str) {
   for line in [
     "coats: 2 of {named}",
     "flash: {named}",
@@ -281,6 +329,18 @@ test "a count of coats, a flash, an order or a skip has to spell its ink just as
         and mistake == Mistake { line: 4, problem: :unknown_ink(named) }
     }
   }
+}
+
+test "a count of coats, a flash, an order or a skip has to spell its ink just as it's listed" (
+  shade: Shade,
+) {
+  listed = shade.typed()
+  expect_found_just_if_same(listed, shade.typed())
+
+  pasted = with_invisibles(listed)
+  expect_found_just_if_same(pasted, pasted)
+  expect_found_just_if_same(pasted, listed)
+  expect_found_just_if_same(listed, pasted)
 }
 
 // In Unicode, white space that doesn't move along the line starts a new one.

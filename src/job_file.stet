@@ -76,6 +76,11 @@ pub fn parse(text: Str) -> Job {
     }
   }
 
+  // Invisible characters and white space alone never make an ink.
+  claim if succeeds {
+    every ink in result.inks { can_be_seen(ink.name) }
+  }
+
   // No ink is listed twice, however it's typed.
   claim if succeeds { result.inks.all_distinct(ink => plain_spelling(ink.name)) }
 

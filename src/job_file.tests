@@ -126,6 +126,14 @@ test "a # in a name needs a digit right after it" {
   }
 }
 
+test "a name with nothing but invisible characters and white space is missing" {
+  for name in ["\u{200b}", "\u{ad}\u{a0}\u{feff}", "\u{200b}\t\u{200b}"] {
+    expect_bad_name(name, :blank_name)
+  }
+
+  for name in ["ma\u{ad}roon", "\u{feff} red", "❤\u{fe0f}"] { expect_good_name(name) }
+}
+
 test "a name with several faults is reported for the first in rank, wherever they stand" {
   cases: List<(Str, Problem)> = [
     ("red order: a < b", :bad_name("red order: a < b")),
