@@ -32,6 +32,7 @@
     also if I add an empty one.
 13. The sheet says so whenever my inks were reordered to save revolutions, and never otherwise.
 14. A line that starts like an ink's name is never dropped as a comment.
+15. Invisible characters alone never make an ink, or tell two apart.
 
 ## Other rules
 - A shirt goes on just before station 1 and comes off just after the last station, so any station
@@ -59,6 +60,9 @@
   counts as its letters. `I` only goes with `i`, so the Turkish `kırmızı` and `KIRMIZI` are two inks.
 - If a name has several faults, a `<` or a control character is reported first, then a `#`, and then
   a colon.
+- A mark that sets the direction of text is reported as a control character, even if it's all of a
+  name. A tab with only invisible characters around it is a missing name. So is a list that has only
+  invisible characters, even on a line that may be left empty.
 - A job file is UTF-8, and may have a byte-order mark and Windows line endings. Any other line
   break inside a line, such as a lone CR, a vertical tab or a form feed, is a mistake, even in a
   comment.

@@ -77,6 +77,10 @@ a mistake in the file to break one of these rules. A digit is 0 to 9.
 - An ink is listed only once. Two names are one ink if they differ only in capitals, in whether an
   accent was typed as one character or two, or in the amount or kind of white space between words.
   `rose` and `rosé` are two inks.
+- Invisible characters don't tell two names apart either, and a name with nothing but those and white
+  space is missing. They're the ones that Unicode calls default ignorable, such as zero-width spaces,
+  soft hyphens and byte-order marks. Otherwise a name may have them, except for the marks that set
+  the direction of text, which are refused as control characters.
 - `coats`, `flash`, `order` and `skip` lines spell a name exactly as it's listed, which is how the
   sheet shows it.
 
@@ -187,7 +191,8 @@ list says otherwise, so no proof says that the sheet's stations and steps match 
 - An ink on a `coats` line gets the count that's read there. Reading `2 of white` as a count and a
   name is only tested.
 - No name has a stray colon or `#`, and no ink is listed twice. Which colons and `#`s are stray, and
-  which spellings count as one ink, is only tested.
+  which spellings count as one ink, with invisible characters or without, is only tested.
+- Every name has a character that's neither invisible nor white space.
 
 **Proved,** about skipping:
 - Just the skipped inks are left out of the plan. The press stays the same, and the other inks keep
@@ -230,8 +235,8 @@ That check is proved to pass, so it only matters to a build that was made withou
   that isn't given any, and the mistakes that are reported. Files are generated with groups, chains,
   coats, skips, odd names and lines in any order.
 - That the rules for names catch the slips above, and allow other names. Generated files have lines
-  run together, wrapped lists, notes at the ends of lines, and inks typed with any capitals, accents
-  and spaces.
+  run together, wrapped lists, notes at the ends of lines, and inks typed with any capitals, accents,
+  spaces and invisible characters.
 - That no line is hidden behind a stray line break, since the proof only ends a line at LF or CR LF.
   Each of Unicode's other line breaks is tried in generated files.
 - That the rules are SPEC.md's, and that an extra flash never helps: small jobs, with coats and

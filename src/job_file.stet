@@ -48,7 +48,7 @@ type Draft {
     @indexes.get(name) is some(index) and @inks[index].coats == coats
   }
   claim every ink in @inks {
-    not has_stray_hash(ink.name) and not has_stray_colon(ink.name)
+    can_be_seen(ink.name) and not has_stray_hash(ink.name) and not has_stray_colon(ink.name)
   }
 
 pub fn parse(text: Str) -> Job {
@@ -271,7 +271,9 @@ fn read_names(list: Str) -> List<Str> {
   }
 
   claim if succeeds {
-    every name in result { not has_stray_hash(name) and not has_stray_colon(name) }
+    every name in result {
+      can_be_seen(name) and not has_stray_hash(name) and not has_stray_colon(name)
+    }
   }
 
   if unicode.trim(list).is_empty() { return [] }
@@ -298,10 +300,15 @@ fn after_space(text: Str) -> Str? {
 }
 
 fn check_name(name: Str) {
-  if name.is_empty() { fail Problem.blank_name }
+  if name.chars.all(is_blank) { fail Problem.blank_name }
   if name.chars.any(c => c == '<' or c.is_unsafe_to_print()) { fail Problem.bad_name(name) }
   if has_stray_hash(name) { fail Problem.hash_in_name(name) }
   if has_stray_colon(name) { fail Problem.colon_in_name(name) }
+}
+
+// The marks that set the direction of text are invisible too, but count as control characters.
+fn is_blank(c: Char) -> Bool {
+  c.is_space() or (unicode.is_default_ignorable(c) and not c.is_unsafe_to_print())
 }
 
 // A # belongs in a name only right before a digit, as in "Blue #2".
@@ -318,9 +325,13 @@ fn has_stray_colon(name: Str) -> Bool {
 
 fn has_digit_at(name: Str, at: Int) -> Bool { name.get(at) is some(byte) and byte.is_digit() }
 
-// Two names are one ink if this is the same for both. It leaves out capitals, how an accent was
-// typed, and the amount and kind of white space between words.
-fn plain_spelling(name: Str) -> Text { unicode.name_key(unicode.words(name).join(" ")) }
+// Two names are one ink if this is the same for both. It leaves out invisible characters, capitals,
+// how an accent was typed, and the amount and kind of white space between words.
+fn plain_spelling(name: Str) -> Text {
+  // These go first, since one may stand between two spaces, or between a letter and its accent.
+  visible = Text.from_chars(name.chars.filter(c => not unicode.is_default_ignorable(c)))
+  unicode.name_key(unicode.words(visible).join(" "))
+}
 
 pub fn Problem.message(self) -> Text {
   match self {
