@@ -185,8 +185,9 @@ the job as it was read. The reading is partly proved. The printing is only teste
 list says otherwise, so no proof says that the sheet's stations and steps match the plan.
 
 **Proved,** about any job file that's accepted:
-- No ink, flash, order or skip outside a comment is lost. That none is added, and that the station
-  and dryer counts are read correctly, is only tested.
+- No ink, flash, order or skip outside a comment is lost. That no ink, flash or order is added, and
+  that the station and dryer counts are read correctly, is only tested.
+- An ink is skipped only if a `skip` line names it, so every other listed ink is in the plan.
 - No line starts with `#` and a digit, so no such line is taken for a comment.
 - An ink on a `coats` line gets the count that's read there. Reading `2 of white` as a count and a
   name is only tested.
@@ -231,7 +232,7 @@ That check is proved to pass, so it only matters to a build that was made withou
 
 **Only tested.**
 - The rest of reading a job file: that a good file is accepted, its station and dryer counts, the
-  order of its list of inks, that nothing is added to the job, such as coats or a skip for an ink
+  order of its list of inks, that nothing is added to the job, such as coats or a flash for an ink
   that isn't given any, and the mistakes that are reported. Files are generated with groups, chains,
   coats, skips, odd names and lines in any order.
 - That the rules for names catch the slips above, and allow other names. Generated files have lines

@@ -59,6 +59,15 @@ pub fn parse(text: Str) -> Job {
 
   claim if succeeds { result.inks.all_distinct(ink => ink.name) }
 
+  // An ink is only skipped if a skip line names it.
+  claim if succeeds {
+    every ink in result.inks {
+      if ink.is_skipped {
+        any line in text.trim_prefix("\u{feff}").lines() { asks_to_skip(line, ink.name) }
+      }
+    }
+  }
+
   // A line that starts like an ink's name doesn't pass for a comment, or for anything else.
   claim if succeeds {
     every line in text.trim_prefix("\u{feff}").lines() { not starts_like_name(line) }
@@ -99,6 +108,12 @@ pub fn parse(text: Str) -> Job {
       done.key != :coats or has_counts(draft.coats, done.value)
     }
 
+    invariant every ink in draft.inks {
+      if ink.is_skipped {
+        any asked in sorted { asked.key == :skip and has_name(asked.value, ink.name) }
+      }
+    }
+
     spec was = draft.inks
     draft.apply(entry) catch problem { fail Mistake { line: entry.line, problem } }
     prove every done in sorted[..at] { keeps(draft.inks, done.key, done.value) } by {
@@ -114,6 +129,12 @@ fn read_entries(text: Str) -> List<Entry> {
   claim if succeeds {
     every line in text.trim_prefix("\u{feff}").lines() {
       is_entered(result, line) and not starts_like_name(line)
+    }
+  }
+
+  claim if succeeds {
+    every entry in result {
+      any line in text.trim_prefix("\u{feff}").lines() { is_read_from(entry, line) }
     }
   }
 
@@ -151,6 +172,8 @@ fn Draft.apply(edit self, entry: Entry) {
 
   claim if succeeds { has_counts_of(@coats, old @coats) }
   claim if succeeds and entry.key == :coats { has_counts(@coats, entry.value) }
+  claim if succeeds and entry.key == :skip { only_skips(@inks, old @inks, entry.value) }
+  claim if succeeds and entry.key != :skip { skips_no_more(@inks, old @inks) }
 
   match entry.key {
     :stations => {
@@ -174,6 +197,7 @@ fn Draft.apply(edit self, entry: Entry) {
 fn Draft.add_inks(edit self, list: Str) {
   claim if succeeds and (old self).knows_spellings() { @knows_spellings() }
   claim if succeeds { extends(@inks, old @inks) and keeps(@inks, :inks, list) }
+  claim if succeeds { skips_no_more(@inks, old @inks) }
 
   for name in read_names(list) {
     if @indexes.has(name) { fail Problem.repeated_ink(name) }
@@ -193,6 +217,7 @@ fn Draft.add_coats(edit self, list: Str) {
   }
 
   claim if succeeds { has_counts(@coats, list) }
+  claim if succeeds { skips_no_more(@inks, old @inks) }
 
   if list.is_empty() { return }
   items = list.split(',').map(item => unicode.trim(item))
@@ -215,12 +240,14 @@ fn Draft.add_coats(edit self, list: Str) {
 
 fn Draft.add_flashes(edit self, list: Str) {
   claim if succeeds { extends(@inks, old @inks) and keeps(@inks, :flash, list) }
+  claim if succeeds { skips_no_more(@inks, old @inks) }
 
   for ink in @find_inks(list) { @inks[ink].needs_flash = true }
 }
 
 fn Draft.add_skips(edit self, list: Str) {
   claim if succeeds { extends(@inks, old @inks) and keeps(@inks, :skip, list) }
+  claim if succeeds { only_skips(@inks, old @inks, list) }
 
   for ink in @find_inks(list) { @inks[ink].is_skipped = true }
 }
@@ -228,6 +255,7 @@ fn Draft.add_skips(edit self, list: Str) {
 // In "a, b < c < d", each ink goes down before those in the next group.
 fn Draft.add_order(edit self, value: Str) {
   claim if succeeds { extends(@inks, old @inks) and keeps(@inks, :order, value) }
+  claim if succeeds { skips_no_more(@inks, old @inks) }
 
   if value.is_empty() { return }
   groups = value.split('<').map(group => @find_inks(group))
@@ -245,12 +273,16 @@ fn Draft.add_order(edit self, value: Str) {
 fn Draft.put_after(edit self, later: [Size], earlier: [Size]) {
   claim extends(@inks, old @inks) and @inks.size == old @inks.size
   claim all_follow(@inks, later, earlier)
+  claim skips_no_more(@inks, old @inks)
 
   for ink in later { @inks[ink].after.extend(earlier) }
 }
 
 fn Draft.find_inks(self, list: Str) -> List<Size> {
   claim if succeeds { are_named(@inks, result, list) }
+  claim if succeeds {
+    every index in result { index < @inks.size and has_name(list, @inks[index].name) }
+  }
 
   read_names(list).map(name => @indexes.get(name) else fail Problem.unknown_ink(name))
 }

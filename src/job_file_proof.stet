@@ -70,6 +70,28 @@ spec fn keeps_line(inks: [Ink], line: Str) -> Bool {
   Key.from_name(unicode.trim(before)) is some(key) and keeps(inks, key, unicode.trim(after))
 }
 
+// Whether this is a skip line that names this ink.
+spec fn asks_to_skip(line: Str, name: Str) -> Bool {
+  if is_ignored(line) { return false }
+  (before, some(after)) = unicode.trim(line).cut(':') else return false
+  unicode.trim(before) == "skip" and has_name(unicode.trim(after), name)
+}
+
+// Whether each skipped ink was skipped already, or else is in the list.
+spec fn only_skips(inks: [Ink], earlier: [Ink], list: Str) -> Bool {
+  every at, ink in inks {
+    if ink.is_skipped {
+      (at < earlier.size and earlier[at].is_skipped) or has_name(list, ink.name)
+    }
+  }
+}
+
+spec fn skips_no_more(inks: [Ink], earlier: [Ink]) -> Bool {
+  every at, ink in inks {
+    if ink.is_skipped { at < earlier.size and earlier[at].is_skipped }
+  }
+}
+
 // Whether each item of a list such as "2 of a, 3 of b" names an ink that has that many coats.
 spec fn has_coats(inks: [Ink], list: Str) -> Bool {
   list.is_empty() or every item in list.split(',') {
@@ -102,6 +124,12 @@ spec fn is_entered(entries: [Entry], line: Str) -> Bool {
   any entry in entries {
     Key.from_name(unicode.trim(before)) == entry.key and entry.value == unicode.trim(after)
   }
+}
+
+spec fn is_read_from(entry: Entry, line: Str) -> Bool {
+  if is_ignored(line) { return false }
+  (before, some(after)) = unicode.trim(line).cut(':') else return false
+  Key.from_name(unicode.trim(before)) == entry.key and entry.value == unicode.trim(after)
 }
 
 // Whether these indexes have an ink for each name in the list.
