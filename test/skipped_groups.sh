@@ -26,3 +26,25 @@ expect_a_then_b() {
 
 shape='one skipped group between two printed ones'
 expect_a_then_b "order: $a < $s < $b"
+
+shape='each group also in a chain of its own'
+expect_a_then_b "order: $a < $s < $b" \
+  "order: $(group a ' < ')" "order: $(group s ' < ')" "order: $(group b ' < ')"
+
+shape='two skipped groups in a row'
+t=$(group t)
+expect_a_then_b "inks: $t" "skip: $t" "order: $a < $s < $t < $b"
+
+shape='one skipped ink on top of the skipped group'
+expect_a_then_b 'inks: t' 'skip: t' "order: $a < $s < t < $b"
+
+shape='circles in the skipped group'
+expect_a_then_b "order: $a < $s < $s < $b"
+
+shape='each printed ink repeats a different one of its orders'
+expect_a_then_b "$(seq $size | sed 's/.*/order: s& < b&/')" "order: $a < $s < $b"
+
+shape='a long circle on top of the skipped group'
+run "order: $a < $s < $b" "order: $(group b ' < ') < b1"
+[ $code = 1 ]
+[ "$(cat err)" = "carousel: the job can't fit: its ink order goes in a circle: $(group b ' < ') < b1" ]
