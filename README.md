@@ -157,8 +157,8 @@ To leave inks out of one run, add a line, and comment it out afterward. With
 ## How it chooses
 
 There's no search: the fewest revolutions can be counted, as src/budget.stet, src/coats.stet and
-src/one_dryer.stet explain, so even a job with thousands of inks is planned at once. Among the plans
-that tie:
+src/one_dryer.stet explain, so even a job with thousands of inks is planned at once, apart from those
+under "Large jobs" below. Among the plans that tie:
 
 1. Inks go down as they're listed, except that those which an ink has to follow are pulled ahead of
    it, and go down by the same rule. This usual order only changes if another saves a revolution:
@@ -177,6 +177,20 @@ under its first line, or under `Skipped:` if that's there:
     Reordered for fewer revolutions: red, gold, navy, black, white base
 
 To keep a base underneath, give it an `order` line.
+
+## Large jobs
+
+Three groups of 2,000 inks with `order: A < S < B` are planned in about 0.2 seconds, with S skipped or
+not. Two shapes of job are slower:
+
+- **An order between two very large groups** takes time and memory for every pair of their inks, also
+  if it holds through skipped inks. Two groups of 10,000 take about 2 seconds and 1.6 GB, and up to
+  twice that in a job that skips an ink.
+- **Thousands of printed inks that each come right after a different set of skipped inks.** The
+  orders that lead to a set, through other skipped inks, are traced once for each such set. So if
+  each ink of B also follows a skipped ink of its own, the job above takes about a minute. A chain of
+  10,000 skipped inks, each with its own printed ink on top, takes about 2 seconds, and that grows
+  with the square of its length.
 
 ## How sure it is
 
@@ -252,6 +266,5 @@ That check is proved to pass, so it only matters to a build that was made withou
 - The words that are printed. For generated jobs, a test follows the sheet stop by stop, checks the
   counts in its first line and the inks in its `Reordered` line, and checks each refusal's message
   against the job.
-- The exit codes, and jobs of 100,000 inks, with one coat each or nine. An order between two groups
-  takes memory for every pair of their inks, also if it holds through skipped inks. That comes to
-  1.5 GB for two groups of 10,000, and up to 2.3 GB in a job that skips an ink.
+- The exit codes, jobs of 100,000 inks, with one coat each or nine, and that skipping a group of 2,000
+  is quick.

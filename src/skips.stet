@@ -10,6 +10,10 @@ pub type Run {
   left: Job?,                // This is none if nothing is skipped, which saves copying the job.
 }
 
+// The new places of the printed inks under each set of skipped inks that has been searched. A whole
+// group of printed inks often follows the same set, and then needs just one search.
+type Searches = Map<List<Size>, List<Size>>
+
 pub fn Run.new(take listed: Job) -> Run {
   proved require listed.inks.any(ink => not ink.is_skipped)
   claim result.listed == listed
@@ -69,21 +73,54 @@ fn without_skipped(job: Job) -> Job {
     places[ink] = place
   }
 
-  inks = printed.map(ink => Ink { ..job.inks[ink], after: places_under(job, places, ink) })
+  var inks = List<Ink>(), searches = Searches()
+  for ink in printed {
+    inks.push(Ink { ..job.inks[ink], after: places_under(job, places, ink, edit searches) })
+  }
+
   left = Job { stations: job.stations, dryers: job.dryers, inks }
   proof keeps_order(job, printed, places, left)
   left
 }
 
 // The new places of the printed inks that `top` has to follow.
-fn places_under(job: Job, places: [Size], top: Size) -> List<Size> {
+fn places_under(job: Job, places: [Size], top: Size, edit searches: Searches) -> List<Size> {
   proved require top < job.inks.size and places.size == job.inks.size
-  claim lists_places_under(job, places, top, result)
+  proved require are_right(job, places, searches)
+  claim lists_places_under(job, places, [top], result)
+  claim are_right(job, places, searches)
   claim never panics
   claim terminates
 
-  under = inks_under(job, top).keys().filter(earlier => not job.inks[earlier].is_skipped)
-  under.map(earlier => places[earlier])
+  directly_under = job.inks[top].after
+  skipped = each_once(directly_under.filter(ink => job.inks[ink].is_skipped))
+  further_under = searches.get_or_insert_by(skipped, () => search_places(job, places, skipped))
+  under = each_once(printed_places(job, places, directly_under) + further_under)
+  proof places_add_up(job, places, top, skipped, further_under, under)
+  under
+}
+
+// The new places of the printed inks that one of `tops` has to follow.
+fn search_places(job: Job, places: [Size], tops: [Size]) -> List<Size> {
+  proved require places.size == job.inks.size and every top in tops { top < job.inks.size }
+  claim lists_places_under(job, places, tops, result)
+  claim never panics
+  claim terminates
+
+  printed_places(job, places, inks_under(job, tops).keys())
+}
+
+// Sorts them and drops any repeats. The copy gives back the memory that those took.
+fn each_once(take indexes: List<Size>) -> List<Size> {
+  claim every index: Size { result.has(index) == (old indexes).has(index) }
+
+  indexes.sort()
+  indexes.dedup()
+  copy indexes[..]
+}
+
+fn printed_places(job: Job, places: [Size], inks: [Size]) -> List<Size> {
+  inks.filter(ink => not job.inks[ink].is_skipped).map(ink => places[ink])
 }
 
 fn printed_inks(job: Job) -> List<Size> {
@@ -95,46 +132,47 @@ fn printed_inks(job: Job) -> List<Size> {
   List.filled_by(job.inks.size, ink => Size(ink)).filter(ink => not job.inks[ink].is_skipped)
 }
 
-// The inks that `top` has to follow, either directly or through skipped inks alone. So with
+// The inks that one of `tops` has to follow, either directly or through skipped inks alone. So with
 // "a < b < c", a still goes down before c when b is skipped. Each is mapped to the next ink on a
-// shortest way up to `top`. Ties go by the list of inks, and not by the order of the file's lines.
-fn inks_under(job: Job, top: Size) -> Map<Size, Size> {
-  proved require top < job.inks.size
-  claim every ink: Size { result.has(ink) == goes_under(job, ink, top) }
+// shortest way up to `tops`. Ties go by the list of inks, and not by the order of the file's lines.
+fn inks_under(job: Job, tops: [Size]) -> Map<Size, Size> {
+  proved require every top in tops { top < job.inks.size }
+  claim every ink: Size { result.has(ink) == goes_under_any(job, ink, tops) }
   claim every ink, _ in result { ink < job.inks.size }
   claim never panics
   claim terminates
 
-  var found = Map<Size, Size>(), queue: List<Size> = [top], at = 0
+  queued_first = Set.of(tops)
+  var found = Map<Size, Size>(), queue = copy tops, at = 0
   while at < queue.size {
-    // All that's found goes under `top`.
-    invariant is_search(job, top, found, queue)
+    // All that's found goes under one of `tops`.
+    invariant is_search(job, tops, found, queue)
 
     // Nothing is missing right under the part of the queue that's done.
     invariant every done in 0..at { has_all_after(job, found, queue[done]) }
 
-    invariant 0 <= at <= queue.size <= found.size + 1
-    decreases job.inks.size + 1 - at
+    invariant 0 <= at <= queue.size <= found.size + tops.size
+    decreases job.inks.size + tops.size - at
 
     proof pigeonhole_in_range(found.keys(), ink => ink, 0, job.inks.size)
     later = queue[at]
     directly_under = job.inks[later].after.sorted()
     for seen, earlier in directly_under {
-      invariant at < queue.size <= found.size + 1 and queue[at] == later
-      invariant is_search(job, top, found, queue)
+      invariant at < queue.size <= found.size + tops.size and queue[at] == later
+      invariant is_search(job, tops, found, queue)
       invariant every done in 0..at { has_all_after(job, found, queue[done]) }
       invariant every ink in directly_under[..seen] { found.has(ink) }
 
       if found.has(earlier) { continue }
-      proof one_step_down(job, earlier, later, top)
+      proof one_step_down(job, earlier, later, tops)
       found[earlier] = later
-      if job.inks[earlier].is_skipped { queue.push(earlier) }
+      if job.inks[earlier].is_skipped and not queued_first.has(earlier) { queue.push(earlier) }
     }
 
     at += 1
   }
 
-  proof search_is_complete(job, top, found, queue)
+  proof search_is_complete(job, tops, found, queue)
   found
 }
 
@@ -142,7 +180,10 @@ fn inks_under(job: Job, top: Size) -> Map<Size, Size> {
 fn inks_between(job: Job, top: Size, bottom: Size) -> List<Size> {
   require top < job.inks.size
 
-  next_up = inks_under(job, top)
+  // A long circle would be slow to word if each of its steps took a search.
+  if job.inks[top].after.has(bottom) { return [] }
+
+  next_up = inks_under(job, [top])
   var between = List<Size>(), ink = bottom
   loop {
     ink = next_up.get(ink) else panic("top has to follow bottom")

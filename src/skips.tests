@@ -30,6 +30,12 @@ test "inks on the same side of a skipped one get no order between them" {
   expect orders_left([printed(), printed(), skipped([0, 1])]) == [[], []]
 }
 
+test "inks that follow the same skipped inks share just the orders that pass through those" {
+  inks: List<Ink> = [printed(), printed(), printed(), skipped([0]), skipped([1])]
+  expect orders_left(inks + [printed([3, 2]), printed([3]), printed([4, 3]), printed([3, 4, 3])])
+    == [[], [], [], [0, 2], [0], [0, 1], [0, 1]]
+}
+
 test "a circle is only left if it has an ink that's printed" {
   expect orders_left([printed([1]), skipped([0])]) == [[0]]
   expect orders_left([printed([1]), skipped([2]), skipped([1, 3]), printed()]) == [[1], []]
