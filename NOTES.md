@@ -1,11 +1,7 @@
 # Notes
 
 ## Open questions
-- Should an order still hold through a skipped ink if it's written on two lines, as `white < red` and
-  `red < black`? For now it does, just as in `white < red < black`: with red skipped, white still goes
-  under black. That may cost a revolution, but a wrong order would spoil the shirts.
-- Should a circle in the ink order stop a run if all of its inks are skipped? For now it doesn't,
-  since the inks that are left have a plan (rule 6). A circle with even one printed ink is refused.
+None.
 
 ## Rules that must always hold
 1. Every ink that isn't skipped gets exactly the coats that I asked for, in a row and from one screen,

@@ -85,7 +85,13 @@ a mistake in the file to break one of these rules. A digit is 0 to 9.
   sheet shows it.
 
 No rule can catch every slip: `red #2 mesh` is still a name, and `grey` and `gray` are still two inks.
-A line that's run into the end of a comment line is ignored with it.
+There are other limits too:
+
+- A line that's run into the end of a comment line is ignored with it.
+- A file that's cut short can pass for a whole one.
+- Only a plain comma separates names, and it always does, even in `2,5%`. Only a plain colon counts as
+  a colon.
+- An `order` line is one chain, even `a < b, c < d`, so separate orders need separate lines.
 
 ## Coats
 
@@ -150,6 +156,8 @@ To leave inks out of one run, add a line, and comment it out afterward. With
 - A skipped ink stays on its `inks` line, and other lines may still name it. The inks that are left
   are planned as usual, and only they count in the first line and in a refusal for dryers or stations.
 - An order holds through a skipped ink: with `a < b < c` and b skipped, a still goes down before c.
+  The same goes for `a < b` and `b < c` on two lines.
+- A skipped ink's flash goes with it, even if that leaves wet ink under the next.
 - A circle in the order is refused if it has an ink that's printed, and not if all of its inks are
   skipped.
 - Skipping every ink is a mistake in the file.

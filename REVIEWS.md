@@ -1,5 +1,8 @@
 # Reviews
 
+The owner has decided all ten points below. Points 4, 6, 7 and 9 were fixed, and the rest stay as
+they are.
+
 ## 2027-01-06, at b386363
 
 **No bug found.**
