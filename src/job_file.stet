@@ -121,7 +121,10 @@ pub fn parse(text: Str) -> Job {
     }
   }
 
-  prove every entry in sorted { entry.key != :coats or has_coats(draft.inks, entry.value) }
+  prove every entry in sorted { entry.key != :coats or has_coats(draft.inks, entry.value) } by {
+    counts_are_coats(draft, entry.value)
+  }
+
   draft.finish() catch problem { fail Mistake { line: none, problem } }
 }
 

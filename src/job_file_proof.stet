@@ -114,6 +114,10 @@ spec fn has_counts(counts: Map<Text, CoatCount>, list: Str) -> Bool {
   list.is_empty() or every item in list.split(',') { has_count(counts, unicode.trim(item)) }
 }
 
+proof fn counts_are_coats(draft: Draft, list: Str) {
+  claim if has_counts(draft.coats, list) { has_coats(draft.inks, list) }
+}
+
 spec fn has_counts_of(counts: Map<Text, CoatCount>, earlier: Map<Text, CoatCount>) -> Bool {
   every name, coats in earlier { counts.get(name) == coats }
 }
