@@ -15,36 +15,28 @@ None.
    dryers than I have.
 5. No plan that keeps these rules takes fewer revolutions, with coats or without.
 6. A job is only refused if no plan exists, and I'm told why.
-7. A mistake in my job file is pointed out, and never guessed at.
-8. No sheet is printed if a name has a colon that isn't between two digits, or a `#` that isn't right
-   before a digit.
-9. No sheet is printed if an ink is listed twice, even with other capitals, other white space between
-   its words, or an accent typed another way.
-10. A job with no extra coats gets the same plan or refusal as it did before there were coats, also
-    if I add `coats` lines whose counts are all 1.
-11. A skipped ink is never printed or flashed and takes no station, and the sheet always says that it
-    was skipped.
-12. A job that skips nothing gets the same plan or refusal as it did before there were `skip` lines,
-    also if I add an empty one.
-13. The sheet says so whenever my inks were reordered to save revolutions, and never otherwise.
-14. A line that starts like an ink's name is never dropped as a comment.
-15. Invisible characters alone never make an ink, or tell two apart.
+7. A mistake in my job file is pointed out, and never guessed at. So no sheet is printed if:
+   - a name has a colon that isn't between two digits, or a `#` that isn't right before a digit
+   - a name has nothing but invisible characters and white space
+   - an ink is listed twice, even with other capitals, other white space between its words, other
+     invisible characters, or an accent typed another way
+   - a line that would pass for a comment starts like an ink's name, with `#` and a digit.
+8. A skipped ink is never printed or flashed and takes no station, and the sheet always says that it
+   was skipped.
+9. The sheet says so whenever my inks were reordered to save revolutions, and never otherwise.
 
 ## Other rules
 - A shirt goes on just before station 1 and comes off just after the last station, so any station
   may hold a screen or a dryer.
-- Two inks never share a flash. Every flash is at the first dryer that the shirt meets after the
-  print. An ink's last coat is only flashed if the ink is on a `flash` line.
-- Extra coats need a dryer and a station for it, even with no `flash` line. The refusal for no dryer
-  names every printed ink that needs a flash for either reason, as listed.
+- Two inks never share a flash.
+- The refusal for no dryer names every printed ink that's on a `flash` line or has extra coats, as
+  listed.
 - If a job can't fit for several reasons, only the first is given: a circle in the ink order, then no
   dryer, then too few stations. Likewise, only one mistake in a job file is reported at a time.
 - The refusal for a circle names the skipped inks that it passes through, so that each step can be
   found on an `order` line. It starts at a printed ink, and goes from each printed ink to the next by
   the fewest skipped ones.
 - Skipping every ink is reported after any other mistake in the file, but before a circle.
-- In a job with no extra coats, if several flashed inks could be moved to the end to save a
-  revolution, it's the last listed one.
 - A job with no inks is a mistake in the file, and so is a second `stations` or `dryers` line, or a
   control character in an ink's name, such as a tab between its words. Repeating a flash, an order,
   a skip or a count of coats is harmless.
@@ -63,4 +55,3 @@ None.
   break inside a line, such as a lone CR, a vertical tab or a form feed, is a mistake, even in a
   comment.
 - The revolutions count the last flash too, and a partly used revolution counts as a whole one.
-  So does one in which nothing works.

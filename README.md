@@ -61,7 +61,7 @@ line, and 3 if the plan couldn't be written. A closed pipe, as after `| head`, e
 
 Lines may come in any order, and there may be several `inks`, `coats`, `flash`, `order` and `skip`
 lines. Several `inks` lines make one list, from the top down. An ink can't be given two different
-counts of coats.
+counts of coats. Apart from that, a count of 1 changes nothing, and nor does an empty `skip` line.
 
 Blank lines are ignored, and so are comments, which start with `#`, as in `# 1 press` or
 `#flash: red`. But it's a mistake for a line to start with `#` right before a digit, since that could
