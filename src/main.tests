@@ -48,7 +48,7 @@ test "a job file that's wrong or unreadable exits with 2" with scenarios {
     expect run_command("", input: job_text + "flash: blue")
       == failure(2, "line 6: \"blue\" isn't on an \"inks:\" line")
     expect run_command("", input: "stations: 8") == failure(2, "there's no \"dryers:\" line")
-    expect run_command("other.job") == failure(2, "\"other.job\": no such file or folder")
+    expect run_command("missing.job") == failure(2, "\"missing.job\": no such file or folder")
 
     write_file("latin1.job", concat(["inks: caf", [0xe9]]))
     expect run_command("latin1.job") == failure(2, "the job file isn't UTF-8 text")
@@ -567,5 +567,171 @@ test "a reader that goes away ends the tool with 141" with scenarios {
     process = start_command("shirt.job")
     process.close_output()
     expect process.wait_for_exit(1m) == 141
+  })
+}
+
+test "README.md's tiger gets its sheet, from a file in another folder" with scenarios {
+  job = """
+    # A tiger on dark shirts.
+    stations: 8
+    dryers: 2
+    inks: white base, red, gold, navy, black
+    flash: white base, gold
+    order: white base < red, gold, navy < black
+
+    """
+  stdout = """
+    2 revolutions, with 5 screens and 1 dryer
+
+    Layout
+      1  screen: white base
+      2  dryer
+      3  empty
+      4  screen: red
+      5  screen: gold
+      6  screen: navy
+      7  screen: black
+      8  empty
+
+    Revolution 1 (other stations idle)
+      1  print white base
+      2  flash
+      4  print red
+      5  print gold
+
+    Revolution 2 (other stations idle)
+      2  flash
+      6  print navy
+      7  print black
+
+    """
+  with_tool(() => {
+    write_file("jobs/tiger.job", job)
+    expect run_command("jobs/tiger.job") == CommandResult { stdout }
+  })
+}
+
+test "standard input may have a byte-order mark and Windows line endings" with scenarios {
+  input = "\u{feff}stations: 3\r\ndryers: 1\r\n"
+    + "inks: white, red\r\nflash: white, red\r\norder: white < red\r\n"
+  stdout = """
+    2 revolutions, with 2 screens and 1 dryer
+
+    Layout
+      1  screen: white
+      2  screen: red
+      3  dryer
+
+    Revolution 1 (other stations idle)
+      1  print white
+      3  flash
+
+    Revolution 2 (other stations idle)
+      2  print red
+      3  flash
+
+    """
+  with_tool(() => {
+    expect run_command("-", input: input) == CommandResult { stdout }
+  })
+}
+
+test "on a full press, the ink with the fewest coats is moved to the start" with scenarios {
+  input = """
+    stations: 4
+    dryers: 1
+    inks: gold, red, white
+    coats: 3 of gold, 2 of white
+    flash: white
+    """
+  stdout = """
+    4 revolutions, with 3 screens and 1 dryer
+    Reordered for fewer revolutions: red, gold, white
+
+    Layout
+      1  screen: red
+      2  screen: gold
+      3  screen: white
+      4  dryer
+
+    Revolution 1 (other stations idle)
+      1  print red
+      2  print gold (coat 1 of 3)
+      4  flash
+
+    Revolution 2 (other stations idle)
+      2  print gold (coat 2 of 3)
+      4  flash
+
+    Revolution 3 (other stations idle)
+      2  print gold (coat 3 of 3)
+      3  print white (coat 1 of 2)
+      4  flash
+
+    Revolution 4 (other stations idle)
+      3  print white (coat 2 of 2)
+      4  flash
+
+    """
+  with_tool(() => {
+    expect run_command("", input: input) == CommandResult { stdout }
+  })
+}
+
+test "an order holds through a circle of skipped inks" with scenarios {
+  input = """
+    stations: 3
+    dryers: 0
+    inks: black, gold, red, white
+    order: white < red < gold
+    order: gold < red, black
+    skip: red, gold
+    """
+  stdout = """
+    1 revolution, with 2 screens and 0 dryers
+    Skipped: gold, red
+
+    Layout
+      1  screen: white
+      2  screen: black
+      3  empty
+
+    Revolution 1 (other stations idle)
+      1  print white
+      2  print black
+
+    """
+  with_tool(() => {
+    expect run_command("", input: input) == CommandResult { stdout }
+  })
+}
+
+test "a circle is the first reason that's given, and names its skipped ink" with scenarios {
+  input = """
+    stations: 1
+    dryers: 0
+    inks: white, red, black
+    flash: white
+    order: white < red < black
+    order: black < white
+    skip: red
+    """
+  reason = "its ink order goes in a circle: white < red < black < white"
+  with_tool(() => {
+    expect run_command("", input: input) == failure(1, "the job can't fit: {reason}")
+  })
+}
+
+test "a line that's hidden behind a lone CR is pointed out" with scenarios {
+  with_tool(() => {
+    expect run_on_six_stations("inks: white, red\n# Dark shirts.\rflash: white")
+      == failure(2, "line 4: there's a line break inside this line: end each line with LF or CR LF")
+  })
+}
+
+test "a second stations line is pointed out, even if it agrees with the first" with scenarios {
+  with_tool(() => {
+    expect run_on_six_stations("inks: white, red\nstations: 6")
+      == failure(2, `line 4: there's already a "stations:" line`)
   })
 }
