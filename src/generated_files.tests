@@ -3,7 +3,8 @@
 import sim
 import unicode
 import ./job { CoatCount }
-import ./job_file { Mistake, Problem, parse }
+import ./job_file { parse }
+import ./mistakes { Mistake, Problem }
 
 // Some of these differ only slightly, and some look like the file's own syntax.
 table Name | text: Str {

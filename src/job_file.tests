@@ -199,23 +199,6 @@ test "skipping every ink is only reported if the file has no other mistake" {
   expect mistake_in(press + "skip:") == Mistake { line: none, problem: :no_inks }
 }
 
-test Problem.message {
-  :stray_line_break       => "there's a line break inside this line: end each line with LF or CR LF"
-  :no_colon               => `expected a key, a colon and a value, as in "stations: 8"`
-  :unknown_key("ink")     =>
-    `"ink" isn't a key: use stations, dryers, inks, coats, flash, order or skip`
-  :repeated_key(:dryers)  => `there's already a "dryers:" line`
-  :missing_key(:stations) => `there's no "stations:" line`
-  :bad_station_count      => "stations has to be a whole number, 1 or more"
-  :bad_dryer_count        => "dryers has to be a whole number, 0 or more"
-  :no_inks                => `the job has no inks: list them as in "inks: white, red"`
-  :blank_name             => "an ink's name is missing"
-  :bad_name("a < b")      => `"a < b" can't name an ink, since it has a < or a control character`
-  :repeated_ink("red")    => `"red" is listed twice`
-  :unknown_ink("red")     => `"red" isn't on an "inks:" line`
-  :order_without_sign     => `an order needs a < between its inks, as in "white < red"`
-}
-
 test "a damaged file is read or refused, without a panic" (position: u16, new_byte: u8?) {
   var damaged = copy sample.bytes
   at = Int(position) % damaged.size
