@@ -1,15 +1,6 @@
 // What a job file's lines ask for, as the proofs know it. None of this runs.
 part of job_file
 
-// Whether a list such as "a, b" has this name.
-spec fn has_name(list: Str, name: Str) -> Bool {
-  not unicode.trim(list).is_empty() and any part in list.split(',') { unicode.trim(part) == name }
-}
-
-spec fn can_be_seen(name: Str) -> Bool {
-  any c in name.chars { not c.is_space() and not unicode.is_default_ignorable(c) }
-}
-
 spec fn goes_before(inks: [Ink], earlier: Str, later: Str) -> Bool {
   any ink in inks {
     ink.name == later
