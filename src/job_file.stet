@@ -1,17 +1,15 @@
-// Reads a job file. README.md describes the format.
+// Builds a job from the lines of its file. README.md describes the format.
 import unicode
 import ./ink_names {
-  can_be_seen, check_name, has_digit_at, has_name, has_stray_colon, has_stray_hash, plain_spelling,
-  read_names,
+  can_be_seen, check_name, has_name, has_stray_colon, has_stray_hash, plain_spelling, read_names,
 }
 import ./job { CoatCount, DryerCount, Ink, Job, StationCount }
+import ./job_lines {
+  Entry, Key, is_ignored, key_and_value, lines_of, read_entries, starts_like_ink,
+}
 import ./mistakes { Mistake, Problem }
 
 part job_file_proof
-
-pub type Key = stations | dryers | inks | coats | flash | order | skip
-
-type Entry { line: Int, key: Key, value: Str }
 
 // What the lines have said so far.
 type Draft {
@@ -34,7 +32,7 @@ type Draft {
 pub fn parse(text: Str) -> Job {
   // No ink, flash, order or skip in the file is lost, and each name stands for one ink.
   claim if succeeds {
-    every line in text.trim_prefix("\u{feff}").lines() { keeps_line(result.inks, line) }
+    every line in lines_of(text) { keeps_line(result.inks, line) }
   }
 
   claim if succeeds { result.inks.all_distinct(ink => ink.name) }
@@ -43,19 +41,19 @@ pub fn parse(text: Str) -> Job {
   claim if succeeds {
     every ink in result.inks {
       if ink.is_skipped {
-        any line in text.trim_prefix("\u{feff}").lines() { asks_to_skip(line, ink.name) }
+        any line in lines_of(text) { asks_to_skip(line, ink.name) }
       }
     }
   }
 
   // A line that starts like an ink's name doesn't pass for a comment, or for anything else.
   claim if succeeds {
-    every line in text.trim_prefix("\u{feff}").lines() { not starts_like_name(line) }
+    every line in lines_of(text) { not starts_like_ink(line) }
   }
 
   // An ink that's on a coats line has just that many coats.
   claim if succeeds {
-    every line in text.trim_prefix("\u{feff}").lines() { keeps_coats(result.inks, line) }
+    every line in lines_of(text) { keeps_coats(result.inks, line) }
   }
 
   // No slip passes for an ink's name.
@@ -106,45 +104,6 @@ pub fn parse(text: Str) -> Job {
   }
 
   draft.finish() catch problem { fail Mistake { line: none, problem } }
-}
-
-fn read_entries(text: Str) -> List<Entry> {
-  claim if succeeds {
-    every line in text.trim_prefix("\u{feff}").lines() {
-      is_entered(result, line) and not starts_like_name(line)
-    }
-  }
-
-  claim if succeeds {
-    every entry in result {
-      any line in text.trim_prefix("\u{feff}").lines() { is_read_from(entry, line) }
-    }
-  }
-
-  var entries = List<Entry>()
-  for index, untrimmed in text.trim_prefix("\u{feff}").lines() {
-    line = index + 1
-    content = unicode.trim(untrimmed)
-    if content.chars.any(is_line_break) { fail Mistake { line, problem: :stray_line_break } }
-    if content.starts_with("#") and has_digit_at(content, 1) {
-      fail Mistake { line, problem: :starts_like_ink }
-    }
-
-    if content.is_empty() or content.starts_with("#") { continue }
-
-    (before, some(value)) = content.cut(':') else fail Mistake { line, problem: :no_colon }
-    name = unicode.trim(before)
-    key = Key.from_name(name) else fail Mistake { line, problem: :unknown_key(name) }
-    entries.push(Entry { line, key, value: unicode.trim(value) })
-  }
-
-  entries
-}
-
-// Unicode's line breaks other than LF. They don't end a line here, but an editor or a terminal may
-// show what follows one as a line of its own. It mustn't vanish into a comment or an ink's name.
-fn is_line_break(c: Char) -> Bool {
-  c is '\u{b}' | '\u{c}' | '\r' | '\u{85}' | '\u{2028}' | '\u{2029}'
 }
 
 fn Draft.apply(edit self, entry: Entry) {

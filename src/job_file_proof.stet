@@ -44,28 +44,14 @@ spec fn keeps(inks: [Ink], key: Key, value: Str) -> Bool {
   }
 }
 
-// Whether the line starts as an ink such as "#1" does.
-spec fn starts_like_name(line: Str) -> Bool {
-  content = unicode.trim(line)
-  content.size >= 2 and content[0] == '#' and '0' <= content[1] <= '9'
-}
-
-spec fn is_ignored(line: Str) -> Bool {
-  unicode.trim(line).is_empty()
-    or (unicode.trim(line).starts_with("#") and not starts_like_name(line))
-}
-
+// Whether the line is ignored, or else these inks have what it asks for, apart from coats.
 spec fn keeps_line(inks: [Ink], line: Str) -> Bool {
-  if is_ignored(line) { return true }
-  (before, some(after)) = unicode.trim(line).cut(':') else return false
-  Key.from_name(unicode.trim(before)) is some(key) and keeps(inks, key, unicode.trim(after))
+  is_ignored(line) or (key_and_value(line) is some((key, value)) and keeps(inks, key, value))
 }
 
 // Whether this is a skip line that names this ink.
 spec fn asks_to_skip(line: Str, name: Str) -> Bool {
-  if is_ignored(line) { return false }
-  (before, some(after)) = unicode.trim(line).cut(':') else return false
-  unicode.trim(before) == "skip" and has_name(unicode.trim(after), name)
+  key_and_value(line) is some((:skip, list)) and has_name(list, name)
 }
 
 // Whether each skipped ink was skipped already, or else is in the list.
@@ -92,9 +78,7 @@ spec fn has_coats(inks: [Ink], list: Str) -> Bool {
 }
 
 spec fn keeps_coats(inks: [Ink], line: Str) -> Bool {
-  if is_ignored(line) { return true }
-  (before, some(after)) = unicode.trim(line).cut(':') else return false
-  Key.from_name(unicode.trim(before)) != Key.coats or has_coats(inks, unicode.trim(after))
+  if key_and_value(line) is some((:coats, list)) { has_coats(inks, list) } else { true }
 }
 
 spec fn has_count(counts: Map<Text, CoatCount>, item: Str) -> Bool {
@@ -111,20 +95,6 @@ proof fn counts_are_coats(draft: Draft, list: Str) {
 
 spec fn has_counts_of(counts: Map<Text, CoatCount>, earlier: Map<Text, CoatCount>) -> Bool {
   every name, coats in earlier { counts.get(name) == coats }
-}
-
-spec fn is_entered(entries: [Entry], line: Str) -> Bool {
-  if is_ignored(line) { return true }
-  (before, some(after)) = unicode.trim(line).cut(':') else return false
-  any entry in entries {
-    Key.from_name(unicode.trim(before)) == entry.key and entry.value == unicode.trim(after)
-  }
-}
-
-spec fn is_read_from(entry: Entry, line: Str) -> Bool {
-  if is_ignored(line) { return false }
-  (before, some(after)) = unicode.trim(line).cut(':') else return false
-  Key.from_name(unicode.trim(before)) == entry.key and entry.value == unicode.trim(after)
 }
 
 // Whether these indexes have an ink for each name in the list.

@@ -1,6 +1,6 @@
 // What can be wrong with a job file, and how each is worded for the operator.
 import ./job { CoatCount }
-import ./job_file { Key }
+import ./job_lines { Key }
 
 // `line` is none if the mistake is in the file as a whole.
 pub data Mistake { line: Int?, problem: Problem }
