@@ -17,12 +17,15 @@ type Draft {
   dryers: DryerCount? = none,
   inks: List<Ink> = [],
   indexes: Map<Text, Size> = Map(),
-  listed_as: Map<Text, Text> = Map(),   // Each ink's name, by its plain spelling.
-  coats: Map<Text, CoatCount> = Map(),  // The counts that have been given, by name.
+  listed_as: Map<Text, Text> = Map(),  // Each ink's name, by its plain spelling.
+
+  // The counts that coats lines have given, by name. `inks` has them too, for the job, but can't
+  // tell a given 1 from the default, and only a given one conflicts with a later count.
+  given_coats: Map<Text, CoatCount> = Map(),
 }
   claim every name, index in @indexes { index < @inks.size and @inks[index].name == name }
   claim every index, ink in @inks { @indexes.get(ink.name) == index }
-  claim every name, coats in @coats {
+  claim every name, coats in @given_coats {
     @indexes.get(name) is some(index) and @inks[index].coats == coats
   }
   claim every ink in @inks {
@@ -83,7 +86,7 @@ pub fn parse(text: Str) -> Job {
     invariant draft.knows_spellings()
     invariant every done in sorted[..at] { keeps(draft.inks, done.key, done.value) }
     invariant every done in sorted[..at] {
-      done.key != :coats or has_counts(draft.coats, done.value)
+      done.key != :coats or records_list(draft.given_coats, done.value)
     }
 
     invariant every ink in draft.inks {
@@ -99,8 +102,10 @@ pub fn parse(text: Str) -> Job {
     }
   }
 
-  prove every entry in sorted { entry.key != :coats or has_coats(draft.inks, entry.value) } by {
-    counts_are_coats(draft, entry.value)
+  prove every entry in sorted {
+    entry.key != :coats or get_their_coats(draft.inks, entry.value)
+  } by {
+    recorded_coats_reach_inks(draft, entry.value)
   }
 
   draft.finish() catch problem { fail Mistake { line: none, problem } }
@@ -112,8 +117,8 @@ fn Draft.apply(edit self, entry: Entry) {
     extends(@inks, old @inks) and keeps(@inks, entry.key, entry.value)
   }
 
-  claim if succeeds { has_counts_of(@coats, old @coats) }
-  claim if succeeds and entry.key == :coats { has_counts(@coats, entry.value) }
+  claim if succeeds { forgets_no_count(@given_coats, old @given_coats) }
+  claim if succeeds and entry.key == :coats { records_list(@given_coats, entry.value) }
   claim if succeeds and entry.key == :skip { only_skips(@inks, old @inks, entry.value) }
   claim if succeeds and entry.key != :skip { skips_no_more(@inks, old @inks) }
 
@@ -155,27 +160,27 @@ fn Draft.add_inks(edit self, list: Str) {
 fn Draft.add_coats(edit self, list: Str) {
   claim if succeeds and (old self).knows_spellings() { @knows_spellings() }
   claim if succeeds {
-    extends(@inks, old @inks) and has_counts_of(@coats, old @coats)
+    extends(@inks, old @inks) and forgets_no_count(@given_coats, old @given_coats)
   }
 
-  claim if succeeds { has_counts(@coats, list) }
+  claim if succeeds { records_list(@given_coats, list) }
   claim if succeeds { skips_no_more(@inks, old @inks) }
 
   if list.is_empty() { return }
   items = list.split(',').map(item => unicode.trim(item))
   for at, item in items {
     invariant if (old self).knows_spellings() { @knows_spellings() }
-    invariant extends(@inks, old @inks) and has_counts_of(@coats, old @coats)
-    invariant every done in items[..at] { has_count(@coats, done) }
+    invariant extends(@inks, old @inks) and forgets_no_count(@given_coats, old @given_coats)
+    invariant every done in items[..at] { records_item(@given_coats, done) }
 
     (coats, name) = read_coats(item) else fail Problem.bad_coats
     check_name(name)
     ink = @indexes.get(name) else fail Problem.unknown_ink(name)
-    if @coats.get(name) is some(first) and first != coats {
+    if @given_coats.get(name) is some(first) and first != coats {
       fail Problem.conflicting_coats(name, first, coats)
     }
 
-    @coats[name] = coats
+    @given_coats[name] = coats
     @inks[ink].coats = coats
   }
 }

@@ -63,14 +63,10 @@ spec fn only_skips(inks: [Ink], earlier: [Ink], list: Str) -> Bool {
   }
 }
 
-spec fn skips_no_more(inks: [Ink], earlier: [Ink]) -> Bool {
-  every at, ink in inks {
-    if ink.is_skipped { at < earlier.size and earlier[at].is_skipped }
-  }
-}
+spec fn skips_no_more(inks: [Ink], earlier: [Ink]) -> Bool { only_skips(inks, earlier, "") }
 
 // Whether each item of a list such as "2 of a, 3 of b" names an ink that has that many coats.
-spec fn has_coats(inks: [Ink], list: Str) -> Bool {
+spec fn get_their_coats(inks: [Ink], list: Str) -> Bool {
   list.is_empty() or every item in list.split(',') {
     read_coats(unicode.trim(item)) is some((coats, name))
       and any ink in inks { ink.name == name and ink.coats == coats }
@@ -78,23 +74,24 @@ spec fn has_coats(inks: [Ink], list: Str) -> Bool {
 }
 
 spec fn keeps_coats(inks: [Ink], line: Str) -> Bool {
-  if key_and_value(line) is some((:coats, list)) { has_coats(inks, list) } else { true }
+  if key_and_value(line) is some((:coats, list)) { get_their_coats(inks, list) } else { true }
 }
 
-spec fn has_count(counts: Map<Text, CoatCount>, item: Str) -> Bool {
-  read_coats(item) is some((coats, name)) and counts.get(name) == coats
+// Whether the count in an item such as "2 of a" is on record for its ink.
+spec fn records_item(given: Map<Text, CoatCount>, item: Str) -> Bool {
+  read_coats(item) is some((coats, name)) and given.get(name) == coats
 }
 
-spec fn has_counts(counts: Map<Text, CoatCount>, list: Str) -> Bool {
-  list.is_empty() or every item in list.split(',') { has_count(counts, unicode.trim(item)) }
+spec fn records_list(given: Map<Text, CoatCount>, list: Str) -> Bool {
+  list.is_empty() or every item in list.split(',') { records_item(given, unicode.trim(item)) }
 }
 
-proof fn counts_are_coats(draft: Draft, list: Str) {
-  claim if has_counts(draft.coats, list) { has_coats(draft.inks, list) }
+proof fn recorded_coats_reach_inks(draft: Draft, list: Str) {
+  claim if records_list(draft.given_coats, list) { get_their_coats(draft.inks, list) }
 }
 
-spec fn has_counts_of(counts: Map<Text, CoatCount>, earlier: Map<Text, CoatCount>) -> Bool {
-  every name, coats in earlier { counts.get(name) == coats }
+spec fn forgets_no_count(given: Map<Text, CoatCount>, earlier: Map<Text, CoatCount>) -> Bool {
+  every name, coats in earlier { given.get(name) == coats }
 }
 
 // Whether these indexes have an ink for each name in the list.
