@@ -215,6 +215,8 @@ fn Draft.add_order(edit self, value: Str) {
 
     @put_after(groups[at], groups[at - 1])
   }
+
+  proof chain_is_kept(@inks, groups, value)
 }
 
 fn Draft.put_after(edit self, later: [Size], earlier: [Size]) {

@@ -134,3 +134,13 @@ spec fn all_follow(inks: [Ink], later: [Size], earlier: [Size]) -> Bool {
     ink < inks.size and every other in earlier { inks[ink].after.has(other) }
   }
 }
+
+// An order is carried out by index, and that gives what it asks for by name.
+proof fn chain_is_kept(inks: [Ink], groups: [List<Size>], value: Str) {
+  require every at, group in value.split('<') {
+    at < groups.size and are_named(inks, groups[at], group)
+  }
+
+  require every at in 1..groups.size { all_follow(inks, groups[at], groups[at - 1]) }
+  claim keeps(inks, :order, value)
+}
