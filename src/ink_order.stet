@@ -28,7 +28,7 @@ pub spec fn is_print_order(job: Job, order: [Size]) -> Bool {
 
 // An ink is only ahead of one that's listed above it if that one, or an ink between them, has to
 // follow it.
-pub spec fn is_as_listed(job: Job, order: [Size]) -> Bool {
+pub spec fn is_usual_order(job: Job, order: [Size]) -> Bool {
   every j in 0..order.size {
     every i in 0..j {
       order[i] < order[j] or any k in i + 1..j + 1 { must_follow(job, order[k], order[i]) }
@@ -37,8 +37,8 @@ pub spec fn is_as_listed(job: Job, order: [Size]) -> Bool {
 }
 
 // The inks as they're listed, except that those which an ink has to follow are pulled ahead of it.
-pub fn as_listed(job: Job) -> List<Size> {
-  claim if succeeds { is_print_order(job, result) and is_as_listed(job, result) }
+pub fn usual_order(job: Job) -> List<Size> {
+  claim if succeeds { is_print_order(job, result) and is_usual_order(job, result) }
   claim if fails {
     every plan: Plan { not is_valid(job, plan) }
   }
@@ -51,7 +51,7 @@ pub fn as_listed(job: Job) -> List<Size> {
     fail OrderLoop { inks: find_loop(job, order) }
   }
 
-  proof reversal_is_listed_order(job, order)
+  proof reversal_is_usual_order(job, order)
   order.reversed()
 }
 

@@ -5,17 +5,17 @@ fn wet(after: List<Size> = []) -> Ink { Ink { name: "wet", after } }
 fn flashed(after: List<Size> = []) -> Ink { Ink { name: "flashed", needs_flash: true, after } }
 fn job_of(inks: List<Ink>) -> Job { Job { stations: 8, dryers: 1, inks } }
 
-test "the listed order is kept if it's allowed" {
-  expect as_listed(job_of([wet(), flashed(), wet([0]), wet([1, 2]), wet()])) == [0, 1, 2, 3, 4]
+test "inks go down as they're listed if that's allowed" {
+  expect usual_order(job_of([wet(), flashed(), wet([0]), wet([1, 2]), wet()])) == [0, 1, 2, 3, 4]
 }
 
 test "an ink is pulled ahead of one that has to follow it" {
-  expect as_listed(job_of([wet([2]), wet(), wet([3]), wet()])) == [3, 2, 0, 1]
+  expect usual_order(job_of([wet([2]), wet(), wet([3]), wet()])) == [3, 2, 0, 1]
 }
 
 test "inks that are pulled ahead stay as they're listed" {
-  expect as_listed(job_of([wet([2, 1]), wet(), wet()])) == [1, 2, 0]
-  expect as_listed(job_of([wet([2, 3]), wet(), wet(), wet([1])])) == [1, 2, 3, 0]
+  expect usual_order(job_of([wet([2, 1]), wet(), wet()])) == [1, 2, 0]
+  expect usual_order(job_of([wet([2, 3]), wet(), wet(), wet([1])])) == [1, 2, 3, 0]
 }
 
 test "every set of orders among four inks gives the model's order, or a loop" {
@@ -31,24 +31,24 @@ test "every set of orders among four inks gives the model's order, or a loop" {
     }))
 
     if model.has_loop(job) {
-      expect as_listed(job) fails _
+      expect usual_order(job) fails _
     } else {
-      expect as_listed(job) == model.listed_order(job)
+      expect usual_order(job) == model.usual_order(job)
     }
   }
 }
 
 test "the loop that's named doesn't depend on how the orders were written" {
   after: List<Size> = each([1, 2], [2, 1], [2, 1, 2])
-  expect as_listed(job_of([wet(after), wet([0]), wet([0])])) fails OrderLoop { inks: [0, 1] }
+  expect usual_order(job_of([wet(after), wet([0]), wet([0])])) fails OrderLoop { inks: [0, 1] }
 }
 
 test "a loop names just the inks that are in it" {
-  expect as_listed(job_of([wet([1]), wet([2]), wet([3]), wet([1])])) fails OrderLoop {
+  expect usual_order(job_of([wet([1]), wet([2]), wet([3]), wet([1])])) fails OrderLoop {
     inks: [1, 2, 3],
   }
 
-  expect as_listed(job_of([wet(), wet([1])])) fails OrderLoop { inks: [1] }
+  expect usual_order(job_of([wet(), wet([1])])) fails OrderLoop { inks: [1] }
 }
 
 test "a job can only end on a flashed ink that nothing follows" {

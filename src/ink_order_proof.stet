@@ -78,10 +78,10 @@ proof fn one_more_taken(job: Job, taken: [Size], ink: Size) {
   pigeonhole_in_range(taken + [ink], other => other, 0, job.inks.size)
 }
 
-proof fn reversal_is_listed_order(job: Job, taken: [Size]) {
+proof fn reversal_is_usual_order(job: Job, taken: [Size]) {
   require takes_last_free(job, taken), taken.size >= job.inks.size
   claim is_print_order(job, taken.reversed())
-  claim is_as_listed(job, taken.reversed())
+  claim is_usual_order(job, taken.reversed())
 
   pigeonhole_in_range(taken, ink => ink, 0, job.inks.size)
 

@@ -28,7 +28,7 @@ pub proof fn valid_plan_has_enough(job: Job, plan: Plan) {
   flashes_match_inks(job, plan, job.inks.size)
   prove flashes_up_to(plan.steps, job.stations) == job.flash_count()
   prove screens_up_to(plan.steps, job.stations) == job.inks.size
-  dryers_are_listed(job, plan, job.stations)
+  dryers_are_in_plan(job, plan, job.stations)
   totals_up_to(job, plan, job.stations)
   cooling_up_to(job, plan, job.stations - 1)
   cooling_at_last_station(job, plan)
@@ -87,11 +87,11 @@ proof fn flashes_match_inks(job: Job, plan: Plan, end: Int) {
 }
 
 // A station that flashes is one of the plan's dryers.
-proof fn dryers_are_listed(job: Job, plan: Plan, last: Int) {
+proof fn dryers_are_in_plan(job: Job, plan: Plan, last: Int) {
   require last_coats_are_valid(job, plan), last >= 0
   claim dryers_up_to(plan.steps, last) <= plan.dryer_stations.count(station => station <= last)
 
-  if last > 0 { dryers_are_listed(job, plan, last - 1) }
+  if last > 0 { dryers_are_in_plan(job, plan, last - 1) }
 }
 
 proof fn one_tool_at(job: Job, plan: Plan, station: Int) {

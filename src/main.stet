@@ -31,7 +31,7 @@ type Failure = cannot_fit(Text) | bad_input(Text) | lost_output(Text)
 fn run(options: Options) {
   // What's worded for the operator is the planner's own answer, for what's left of the job that was
   // read.
-  claim before Run.new(listed) { job_file.parse returned listed }
+  claim before Run.new(as_read) { job_file.parse returned as_read }
   claim before report.setup_sheet(worded, answer) {
     Run.new returned worded and planner.best_plan(worded.job()) returned answer
   }

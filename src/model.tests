@@ -104,8 +104,8 @@ pub fn has_loop(job: Job) -> Bool {
   any ink in 0..job.inks.size { follows(job, ink, ink) }
 }
 
-// README.md's rule for the order of the inks, in a job that has no loop.
-pub fn listed_order(job: Job) -> List<Size> {
+// README.md's rule for the usual order of the inks, in a job that has no loop.
+pub fn usual_order(job: Job) -> List<Size> {
   var order = List<Size>()
   for ink in 0..job.inks.size { put_down(job, ink, edit order) }
   order

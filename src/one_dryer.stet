@@ -53,29 +53,29 @@ pub fn suits(job: Job) -> Bool {
   job.has_extra_coats() and (job.flash_count() == 0 or job.stations == job.inks.size + 1)
 }
 
-// The listed order, unless another saves a revolution. That one starts with an ink that has the
+// The usual order, unless another saves a revolution. That one starts with an ink that has the
 // fewest coats, and ends on a flash.
-pub fn best_order(job: Job, listed: [Size]) -> List<Size> {
-  proved require is_print_order(job, listed)
+pub fn best_order(job: Job, usual: [Size]) -> List<Size> {
+  proved require is_print_order(job, usual)
   claim is_print_order(job, result)
-  claim result == listed or (is_quick(job, result) and not is_quick(job, listed))
+  claim result == usual or (is_quick(job, result) and not is_quick(job, usual))
   claim is_quick(job, result) or not can_be_quick(job)
   claim never panics
 
-  fewest = job.inks[listed[thinnest_in(job, listed)]].coats
-  if job.ends_on_flash(listed) and job.inks[listed[0]].coats == fewest { return listed }
+  fewest = job.inks[usual[thinnest_in(job, usual)]].coats
+  if job.ends_on_flash(usual) and job.inks[usual[0]].coats == fewest { return usual }
 
-  last = ink_order.flashed_finisher(job) else return listed
-  proof pigeonhole_in_range(listed, ink => ink, 0, job.inks.size)
-  starters = listed.filter(ink => job.inks[ink].coats == fewest and job.inks[ink].after.is_empty())
+  last = ink_order.flashed_finisher(job) else return usual
+  proof pigeonhole_in_range(usual, ink => ink, 0, job.inks.size)
+  starters = usual.filter(ink => job.inks[ink].coats == fewest and job.inks[ink].after.is_empty())
   if starters.first_where(ink => ink != last) is some(first) {
-    return ink_order.starting_with(job, ink_order.ending_with(job, listed, last), first)
+    return ink_order.starting_with(job, ink_order.ending_with(job, usual, last), first)
   }
 
   // No ink but `last` can start, so another would have to finish.
-  if starters.is_empty() { return listed }
-  other = ink_order.flashed_finisher(job, other_than: last) else return listed
-  ink_order.starting_with(job, ink_order.ending_with(job, listed, other), last)
+  if starters.is_empty() { return usual }
+  other = ink_order.flashed_finisher(job, other_than: last) else return usual
+  ink_order.starting_with(job, ink_order.ending_with(job, usual, other), last)
 }
 
 pub fn arrange(job: Job, order: [Size]) -> Plan {

@@ -26,21 +26,21 @@ pub fn best_plan(job: Job) -> Plan {
     }
   }
 
-  // The inks only leave their listed order if that saves a revolution.
+  // The inks only leave their usual order if that saves a revolution.
   claim if succeeds {
-    ink_order.as_listed(job) returns listed
-      and (print_order(result) == listed or every other: Plan {
-        if is_valid(job, other) and print_order(other) == listed {
+    ink_order.usual_order(job) returns usual
+      and (print_order(result) == usual or every other: Plan {
+        if is_valid(job, other) and print_order(other) == usual {
           result.revolutions < other.revolutions
         }
       })
   }
 
-  // The plan is marked as reordered just if every plan in the listed order takes more revolutions.
+  // The plan is marked as reordered just if every plan in the usual order takes more revolutions.
   claim if succeeds {
-    ink_order.as_listed(job) returns listed
+    ink_order.usual_order(job) returns usual
       and result.is_reordered == every other: Plan {
-        if is_valid(job, other) and print_order(other) == listed {
+        if is_valid(job, other) and print_order(other) == usual {
           result.revolutions < other.revolutions
         }
       }
@@ -88,15 +88,15 @@ pub fn best_plan(job: Job) -> Plan {
     coats_bound.valid_plan_has_room(job, other)
   }
 
-  order = ink_order.as_listed(job) catch e { fail Refusal.order_loop(e.inks) }
+  usual = ink_order.usual_order(job) catch e { fail Refusal.order_loop(e.inks) }
   needs_dryer = job.inks.any(ink => ink.needs_dryer())
   if needs_dryer and job.dryers == 0 { fail Refusal.no_dryer }
 
   needed = job.inks.size + Int(needs_dryer)
   if job.stations < needed { fail Refusal.too_few_stations(needed) }
 
-  var found = if one_dryer.suits(job) { with_one_dryer(job, order) } else { on_budget(job, order) }
-  found.is_reordered = found.steps.map(step => step.ink) != order
+  var found = if one_dryer.suits(job) { with_one_dryer(job, usual) } else { on_budget(job, usual) }
+  found.is_reordered = found.steps.map(step => step.ink) != usual
   proof valid_plan_never_prints_hot(job, found)
 
   // This is proved to pass. It stays for builds that are made without the proofs.
@@ -106,26 +106,26 @@ pub fn best_plan(job: Job) -> Plan {
 }
 
 // Whether `other` is no quicker than `plan`, and doesn't win a tie with it either.
-spec fn is_no_better(other: Plan, plan: Plan, listed: [Size]) -> Bool {
+spec fn is_no_better(other: Plan, plan: Plan, usual: [Size]) -> Bool {
   plan.revolutions < other.revolutions
     or (plan.revolutions == other.revolutions
-      and (print_order(plan) == listed or print_order(other) != listed)
+      and (print_order(plan) == usual or print_order(other) != usual)
       and (print_order(other) != print_order(plan)
         or plan.dryer_stations.size <= other.dryer_stations.size))
 }
 
-fn with_one_dryer(job: Job, listed: [Size]) -> Plan {
-  proved require is_print_order(job, listed) and one_dryer.suits(job)
+fn with_one_dryer(job: Job, usual: [Size]) -> Plan {
+  proved require is_print_order(job, usual) and one_dryer.suits(job)
   proved require job.dryers > 0 and job.stations > job.inks.size
   claim is_valid(job, result) and flashes_at_once(result)
   claim every other: Plan {
-    if is_valid(job, other) { is_no_better(other, result, listed) }
+    if is_valid(job, other) { is_no_better(other, result, usual) }
   }
 
-  order = one_dryer.best_order(job, listed)
+  order = one_dryer.best_order(job, usual)
   found = coats.add_undercoats(job, one_dryer.arrange(job, order))
   prove every other: Plan {
-    if is_valid(job, other) { is_no_better(other, found, listed) }
+    if is_valid(job, other) { is_no_better(other, found, usual) }
   } by {
     coats_bound.valid_plan_has_room(job, other)
     coats_bound.one_dryer_count_holds(job, other)
@@ -137,31 +137,31 @@ fn with_one_dryer(job: Job, listed: [Size]) -> Plan {
   found
 }
 
-fn on_budget(job: Job, listed: [Size]) -> Plan {
-  proved require is_print_order(job, listed) and not one_dryer.suits(job)
+fn on_budget(job: Job, usual: [Size]) -> Plan {
+  proved require is_print_order(job, usual) and not one_dryer.suits(job)
   proved require job.stations >= job.inks.size
   proved require job.flash_count() == 0 or (job.dryers > 0 and job.stations > job.inks.size)
   claim is_valid(job, result) and flashes_at_once(result)
   claim every other: Plan {
-    if is_valid(job, other) { is_no_better(other, result, listed) }
+    if is_valid(job, other) { is_no_better(other, result, usual) }
   }
 
-  single = best_last_coats(job, listed)
+  single = best_last_coats(job, usual)
   prove every step in single.steps { coats.waits_of(job, single, step) == 0 }
   found = coats.add_undercoats(job, single)
   prove every other: Plan {
-    if is_valid(job, other) { is_no_better(other, found, listed) }
+    if is_valid(job, other) { is_no_better(other, found, usual) }
   } by {
     coats_bound.undercoats_take_revolutions(job, other)
-    prove is_no_better(coats_bound.without_undercoats(other), single, listed)
+    prove is_no_better(coats_bound.without_undercoats(other), single, usual)
   }
 
   found
 }
 
 // The best plan for just the last coat of each ink.
-fn best_last_coats(job: Job, listed: [Size]) -> Plan {
-  proved require is_print_order(job, listed) and job.stations >= job.inks.size
+fn best_last_coats(job: Job, usual: [Size]) -> Plan {
+  proved require is_print_order(job, usual) and job.stations >= job.inks.size
   proved require job.flash_count() == 0 or (job.dryers > 0 and job.stations > job.inks.size)
   claim last_coats_are_valid(job, result) and coats.is_ready_for_undercoats(result)
   claim job.flash_count() == 0 or result.dryer_stations.size > 0
@@ -170,7 +170,7 @@ fn best_last_coats(job: Job, listed: [Size]) -> Plan {
   }
 
   claim every other: Plan {
-    if last_coats_are_valid(job, other) { is_no_better(other, result, listed) }
+    if last_coats_are_valid(job, other) { is_no_better(other, result, usual) }
   }
 
   // Any valid plan meets the count that `budget.cheapest` minimizes.
@@ -188,8 +188,8 @@ fn best_last_coats(job: Job, listed: [Size]) -> Plan {
   finisher = ink_order.flashed_finisher(job)
   best = budget.cheapest(job, finisher is not none) else panic("the job fits")
 
-  // The operator's order is only changed if that saves a revolution.
-  var order = copy listed
+  // The usual order is only changed if that saves a revolution.
+  var order = copy usual
   var chosen = budget.cheapest(job, job.ends_on_flash(order))
     else panic("whether a job fits doesn't depend on its order")
   if finisher is some(last) and best.revolutions < chosen.revolutions {

@@ -12,7 +12,7 @@ pub fn setup_sheet(run: Run, plan: Plan) -> Text {
   claim never panics
 
   // The sheet says what was skipped.
-  claim if run.listed.inks.any(ink => ink.is_skipped) {
+  claim if run.as_read.inks.any(ink => ink.is_skipped) {
     result.contains("\nSkipped: {run.skipped_names().join(", ")}\n")
   }
 
@@ -43,7 +43,7 @@ pub fn setup_sheet(run: Run, plan: Plan) -> Text {
 
 // The sheet's first line, and the one for any skipped inks.
 fn summary(run: Run, plan: Plan) -> Text {
-  claim if run.listed.inks.any(ink => ink.is_skipped) {
+  claim if run.as_read.inks.any(ink => ink.is_skipped) {
     result.ends_with("\nSkipped: {run.skipped_names().join(", ")}\n")
   }
 
@@ -118,8 +118,8 @@ pub fn explanation(run: Run, refusal: Refusal) -> Text {
   job = run.job()
   match refusal {
     :order_loop(circle) => {
-      inks = run.listed_circle(circle)
-      names = ([inks[0]] + inks.reversed()).map(ink => run.listed.inks[ink].name)
+      inks = run.circle_as_read(circle)
+      names = ([inks[0]] + inks.reversed()).map(ink => run.as_read.inks[ink].name)
       "its ink order goes in a circle: {names.join(" < ")}"
     }
     :no_dryer => {

@@ -66,7 +66,7 @@ fn read_section(section: Str, stations: Int) -> List<Text> {
     (range, some(text)) = line.trim().cut(' ') else panic("a row has two columns")
     (first, last) = range.cut('-')
     for station in number(first)..=number(last else first) {
-      if not ring[station - 1].is_empty() { panic("a station is listed twice") }
+      if not ring[station - 1].is_empty() { panic("a station is usual twice") }
       ring[station - 1] = text.trim()
     }
   }
@@ -94,7 +94,7 @@ fn expect_sheet_works(request: Request, sheet: Str) {
   dryers = counted(ring.count(held => held == "dryer"), "dryer")
   var heading = "{counted(sections.size - 2, "revolution")}, with {screens} and {dryers}"
   order = printed_inks(sheet)
-  if order != model.listed_order(request.job()) {
+  if order != model.usual_order(request.job()) {
     heading.add("\nReordered for fewer revolutions: {order.map(ink => "ink{ink}").join(", ")}")
   }
 
@@ -176,14 +176,14 @@ fn Request.in_order(self, order: [Size]) -> Request {
 fn Request.fewest_revolutions(self) -> Int? { model.fewest_revolutions(@job()) }
 
 // README.md's rule for an order that saves a revolution.
-fn quicker_order(request: Request, listed: [Size], finishers: [Size]) -> List<Size> {
-  fewest = listed.map(ink => request.coats_of(ink)).min()
-  starters = listed.filter(
+fn quicker_order(request: Request, usual: [Size], finishers: [Size]) -> List<Size> {
+  fewest = usual.map(ink => request.coats_of(ink)).min()
+  starters = usual.filter(
     ink => request.coats_of(ink) == fewest and request.rules.all(rule => rule.1 != ink)
   )
   for last in reverse finishers.sorted() {
-    others = listed.filter(ink => ink != last)
-    if request.stations > listed.size + 1 { return others + [last] }
+    others = usual.filter(ink => ink != last)
+    if request.stations > usual.size + 1 { return others + [last] }
     first = starters.first_where(ink => ink != last) else continue
     return [first] + others.filter(ink => ink != first) + [last]
   }
@@ -197,7 +197,7 @@ fn expect_tie_breaks(request: Request) {
   revolutions = sheet.count("Revolution ")
   expect revolutions == request.fewest_revolutions()
 
-  var order = model.listed_order(request.job())
+  var order = model.usual_order(request.job())
   is_usual_order_slower = request.in_order(order).fewest_revolutions() != revolutions
   expect sheet.contains("Reordered") == is_usual_order_slower
   if is_usual_order_slower {

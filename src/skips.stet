@@ -6,53 +6,53 @@ part skips_proof
 
 // One run of a job.
 pub type Run {
-  pub readonly listed: Job,  // The job as its file gives it.
-  left: Job?,                // This is none if nothing is skipped, which saves copying the job.
+  pub readonly as_read: Job,  // The job as its file gives it, with any skipped inks.
+  left: Job?,                 // This is none if nothing is skipped, which saves copying the job.
 }
 
 // The new places of the printed inks under each set of skipped inks that has been searched. A whole
 // group of printed inks often follows the same set, and then needs just one search.
 type Searches = Map<List<Size>, List<Size>>
 
-pub fn Run.new(take listed: Job) -> Run {
-  proved require listed.inks.any(ink => not ink.is_skipped)
-  claim result.listed == listed
-  claim has_just_printed(listed, printed_inks(listed), result.job())
-  claim has_same_order(listed, printed_inks(listed), result.job())
+pub fn Run.new(take as_read: Job) -> Run {
+  proved require as_read.inks.any(ink => not ink.is_skipped)
+  claim result.as_read == as_read
+  claim has_just_printed(as_read, printed_inks(as_read), result.job())
+  claim has_same_order(as_read, printed_inks(as_read), result.job())
 
   // The planner can't give a skipped ink a screen or a flash, since it never hears of one.
   claim every ink in result.job().inks {
-    any kept in listed.inks { kept.name == ink.name and not kept.is_skipped }
+    any kept in as_read.inks { kept.name == ink.name and not kept.is_skipped }
   }
 
-  claim if listed.inks.all(ink => not ink.is_skipped) { result.job() == listed }
+  claim if as_read.inks.all(ink => not ink.is_skipped) { result.job() == as_read }
   claim never panics
   claim terminates
 
-  left = if listed.inks.any(ink => ink.is_skipped) { without_skipped(listed) } else { none }
-  Run { listed, left }
+  left = if as_read.inks.any(ink => ink.is_skipped) { without_skipped(as_read) } else { none }
+  Run { as_read, left }
 }
 
 // The job to plan, which has just the inks that are printed.
-pub fn Run.job(self) -> read Job { @left else @listed }
+pub fn Run.job(self) -> read Job { @left else @as_read }
 
 pub fn Run.skipped_names(self) -> List<Text> {
   claim every name: Text {
-    result.has(name) == any ink in @listed.inks { ink.is_skipped and ink.name == name }
+    result.has(name) == any ink in @as_read.inks { ink.is_skipped and ink.name == name }
   }
 
-  @listed.inks.filter(ink => ink.is_skipped).map(ink => ink.name)
+  @as_read.inks.filter(ink => ink.is_skipped).map(ink => ink.name)
 }
 
 // Takes a circle in `job()`, where each ink has to follow the next and the last one the first.
-// Returns that circle in `listed`, with the skipped inks that it passes through.
-pub fn Run.listed_circle(self, circle: [Size]) -> List<Size> {
-  printed = printed_inks(@listed)
+// Returns that circle in `as_read`, with the skipped inks that it passes through.
+pub fn Run.circle_as_read(self, circle: [Size]) -> List<Size> {
+  printed = printed_inks(@as_read)
   var inks = List<Size>()
   for at, place in circle {
     (ink, next) = (printed[place], printed[circle[(at + 1) % circle.size]])
     inks.push(ink)
-    inks.extend(inks_between(@listed, ink, next))
+    inks.extend(inks_between(@as_read, ink, next))
   }
 
   inks

@@ -16,7 +16,7 @@ test "the inks that are left keep their names, coats, flashes and orders" {
 
 test "a job that skips nothing is left as it is" {
   run = run_of([printed([1, 1]), printed()])
-  expect run.job() == run.listed and run.skipped_names().is_empty()
+  expect run.job() == run.as_read and run.skipped_names().is_empty()
 }
 
 test "an order holds through any number of skipped inks" {
