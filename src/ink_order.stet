@@ -5,7 +5,7 @@ import ./plan { Plan, is_valid, must_follow }
 part ink_order_proof
 
 // Each of these inks has to go down after the next, and the last one after the first.
-pub data OrderLoop { inks: List<Size> }
+pub data Circle { inks: List<Size> }
 
 // Whether each of these inks has to follow the next, and the last one the first.
 pub spec fn is_circle(job: Job, inks: [Size]) -> Bool {
@@ -43,12 +43,12 @@ pub fn usual_order(job: Job) -> List<Size> {
     every plan: Plan { not is_valid(job, plan) }
   }
 
-  claim if fails OrderLoop { inks } { is_circle(job, inks) }
+  claim if fails Circle { inks } { is_circle(job, inks) }
 
   order = from_last_to_first(job)
   if order.size < job.inks.size {
     prove every plan: Plan { not is_valid(job, plan) } by { stuck_has_no_plan(job, order, plan) }
-    fail OrderLoop { inks: find_loop(job, order) }
+    fail Circle { inks: find_circle(job, order) }
   }
 
   proof reversal_is_usual_order(job, order)
@@ -56,7 +56,7 @@ pub fn usual_order(job: Job) -> List<Size> {
 }
 
 // Takes the last listed ink that no remaining ink has to follow, again and again. If there's a
-// loop, it stops short.
+// circle, it stops short.
 fn from_last_to_first(job: Job) -> List<Size> {
   claim takes_last_free(job, result)
   claim every ink in 0..job.inks.size { not is_free(job, result, ink) }
@@ -140,7 +140,7 @@ fn count_followers(job: Job) -> List<Int> {
 // Each ink that wasn't taken has a follower that wasn't either, so going from one to the next has
 // to come round. It goes by the first listed ones, so the order of the job file's lines doesn't
 // matter.
-fn find_loop(job: Job, taken: [Size]) -> List<Size> {
+fn find_circle(job: Job, taken: [Size]) -> List<Size> {
   proved require taken.size < job.inks.size
   proved require every ink in 0..job.inks.size { not is_free(job, taken, ink) }
   claim is_circle(job, result)

@@ -18,7 +18,7 @@ test "inks that are pulled ahead stay as they're listed" {
   expect usual_order(job_of([wet([2, 3]), wet(), wet(), wet([1])])) == [1, 2, 3, 0]
 }
 
-test "every set of orders among four inks gives the model's order, or a loop" {
+test "every set of orders among four inks gives the model's order, or a circle" {
   for rules in 0..(1 << 12) {
     job = job_of(List.filled_by(4, later => {
       others = List.filled_by(4, ink => Size(ink)).filter(ink => ink != later)
@@ -30,7 +30,7 @@ test "every set of orders among four inks gives the model's order, or a loop" {
       ink
     }))
 
-    if model.has_loop(job) {
+    if model.has_circle(job) {
       expect usual_order(job) fails _
     } else {
       expect usual_order(job) == model.usual_order(job)
@@ -38,17 +38,17 @@ test "every set of orders among four inks gives the model's order, or a loop" {
   }
 }
 
-test "the loop that's named doesn't depend on how the orders were written" {
+test "the circle that's named doesn't depend on how the orders were written" {
   after: List<Size> = each([1, 2], [2, 1], [2, 1, 2])
-  expect usual_order(job_of([wet(after), wet([0]), wet([0])])) fails OrderLoop { inks: [0, 1] }
+  expect usual_order(job_of([wet(after), wet([0]), wet([0])])) fails Circle { inks: [0, 1] }
 }
 
-test "a loop names just the inks that are in it" {
-  expect usual_order(job_of([wet([1]), wet([2]), wet([3]), wet([1])])) fails OrderLoop {
+test "a circle names just the inks that are in it" {
+  expect usual_order(job_of([wet([1]), wet([2]), wet([3]), wet([1])])) fails Circle {
     inks: [1, 2, 3],
   }
 
-  expect usual_order(job_of([wet(), wet([1])])) fails OrderLoop { inks: [1] }
+  expect usual_order(job_of([wet(), wet([1])])) fails Circle { inks: [1] }
 }
 
 test "a job can only end on a flashed ink that nothing follows" {

@@ -100,11 +100,11 @@ pub fn follows(job: Job, later: Size, earlier: Size) -> Bool {
   under.has(earlier)
 }
 
-pub fn has_loop(job: Job) -> Bool {
+pub fn has_circle(job: Job) -> Bool {
   any ink in 0..job.inks.size { follows(job, ink, ink) }
 }
 
-// README.md's rule for the usual order of the inks, in a job that has no loop.
+// README.md's rule for the usual order of the inks, in a job that has no circle.
 pub fn usual_order(job: Job) -> List<Size> {
   var order = List<Size>()
   for ink in 0..job.inks.size { put_down(job, ink, edit order) }

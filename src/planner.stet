@@ -13,7 +13,7 @@ import ./plan {
 }
 
 pub type Refusal =
-  | order_loop(List<Size>)  // Each ink has to go down after the next, and the last after the first.
+  | circle(List<Size>)  // Each ink has to go down after the next, and the last after the first.
   | no_dryer
   | too_few_stations(needed: Int)
 
@@ -62,7 +62,7 @@ pub fn best_plan(job: Job) -> Plan {
   }
 
   // The reason that's given is true.
-  claim if fails :order_loop(inks) { ink_order.is_circle(job, inks) }
+  claim if fails :circle(inks) { ink_order.is_circle(job, inks) }
   claim if fails :no_dryer {
     job.dryers == 0 and any ink in job.inks { ink.needs_flash or ink.coats > 1 }
   }
@@ -88,7 +88,7 @@ pub fn best_plan(job: Job) -> Plan {
     coats_bound.valid_plan_has_room(job, other)
   }
 
-  usual = ink_order.usual_order(job) catch e { fail Refusal.order_loop(e.inks) }
+  usual = ink_order.usual_order(job) catch e { fail Refusal.circle(e.inks) }
   needs_dryer = job.inks.any(ink => ink.needs_dryer())
   if needs_dryer and job.dryers == 0 { fail Refusal.no_dryer }
 

@@ -16,9 +16,7 @@ test "a job that can't fit is refused with its reason" {
   expect best_plan(Job { stations: 8, dryers: 0, inks }) fails :no_dryer
   expect best_plan(Job { stations: 2, dryers: 1, inks }) fails :too_few_stations(3)
   expect best_plan(Job { stations: 1, dryers: 1, inks: [wet(), wet()] }) fails :too_few_stations(2)
-  expect best_plan(Job { stations: 8, dryers: 1, inks: [wet([1]), wet([0])] }) fails :order_loop([
-    0, 1,
-  ])
+  expect best_plan(Job { stations: 8, dryers: 1, inks: [wet([1]), wet([0])] }) fails :circle([0, 1])
 }
 
 fn revolutions(job: Job) -> Int? {
@@ -47,7 +45,7 @@ test "every small job in a fixed order takes as many revolutions as a full searc
 
 type Few = Int where 0 <= it <= 3
 
-// The rules may repeat, point forward or form a loop.
+// The rules may repeat, point forward or form a circle.
 test "a job with any order rules takes as many revolutions as a full search finds" (
   more_inks: Few,
   free_stations: Few,

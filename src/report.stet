@@ -117,7 +117,7 @@ inline fn add_work(edit revolutions: List<List<Row>>, stop: Stop, take text: Tex
 pub fn explanation(run: Run, refusal: Refusal) -> Text {
   job = run.job()
   match refusal {
-    :order_loop(circle) => {
+    :circle(circle) => {
       inks = run.circle_as_read(circle)
       names = ([inks[0]] + inks.reversed()).map(ink => run.as_read.inks[ink].name)
       "its ink order goes in a circle: {names.join(" < ")}"

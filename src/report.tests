@@ -42,7 +42,7 @@ test "a refusal says what's short" {
     == "there's no dryer to flash a, c"
 }
 
-test "a loop is shown as the job file would write it" {
+test "a circle is shown as the job file would write it" {
   press = "stations: 8\ndryers: 0\ninks: a, b, c, d\n"
   expect report_for(press + "order: b < c < d\norder: d < b < a")
     == "its ink order goes in a circle: b < c < d < b"

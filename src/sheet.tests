@@ -263,7 +263,7 @@ test "with a station to spare, an order can save a revolution whichever ink star
   expect printed_inks(request.answer()) == [0, 1, 3, 2]
 }
 
-// Any job, which may have a loop, no dryer or too few stations.
+// Any job, which may have a circle, no dryer or too few stations.
 data Drawn { first: Bool, others: List<Bool>, pairs: List<(u8, u8)>, room: Few, dryers: Few }
 
 fn Drawn.request(self) -> Request {
@@ -290,7 +290,7 @@ fn expect_right_answer(request: Request) {
     .filter(ink => request.flashes[ink] or request.coats_of(ink) > 1)
   screens = counted(request.flashes.size, "screen")
   needed = request.flashes.size + min(flashed.size, 1)
-  if model.has_loop(request.job()) {
+  if model.has_circle(request.job()) {
     expect_true_circle(request, answer)
   } else if not flashed.is_empty() and request.dryers == 0 {
     expect answer == "there's no dryer to flash {flashed.map(ink => "ink{ink}").join(", ")}"
@@ -304,7 +304,7 @@ fn expect_right_answer(request: Request) {
   }
 }
 
-// Most drawn rules have a loop, so the job is tried with only some of them too.
+// Most drawn rules have a circle, so the job is tried with only some of them too.
 test "a refusal gives the first reason that's true of the job" (drawn: Drawn) {
   request = drawn.request()
   expect_right_answer(request)
@@ -331,7 +331,7 @@ test "coats lines whose counts are all 1 don't change the answer" (drawn: Drawn)
   }
 }
 
-// Drawn rules seldom have a long loop as their only one.
+// Drawn rules seldom have a long circle as their only one.
 test "a long circle is named in full" (drawn: Drawn) {
   request = drawn.request()
   var inks = List<Int>()
