@@ -8,7 +8,7 @@ import ./job { Job, extra_coats, undercoats_of }
 import ./plan {
   Plan, Step, Stop, Undercoat, flashes_at_once, has_cooled, has_its_undercoats, has_one_layout,
   is_before, is_done_by, is_flashed_at_once, is_valid, last_coats_are_valid, neighbors_suffice,
-  print_order, skips_no_dryer, stays_on_press,
+  print_order, passes_no_dryer, stays_on_press,
 }
 
 part coats_proof
@@ -101,7 +101,7 @@ fn next_dryer(dryer_stations: [Int], print: Stop) -> Stop {
   proved require dryer_stations.size > 0 and is_rising(dryer_stations)
   proved require not dryer_stations.has(print.station) and print.revolution <= 1 << 62
   claim dryer_stations.has(result.station) and is_before(print, result)
-  claim skips_no_dryer(dryer_stations, print, result)
+  claim passes_no_dryer(dryer_stations, print, result)
   claim never panics
 
   passed = dryer_stations.partition_point(station => station < print.station)

@@ -42,7 +42,7 @@ spec fn lead_up_to(
         and coat.flash.revolution <= next.revolution
         and is_before(coat.print, coat.flash)
         and single.dryer_stations.has(coat.flash.station)
-        and skips_no_dryer(single.dryer_stations, coat.print, coat.flash)
+        and passes_no_dryer(single.dryer_stations, coat.print, coat.flash)
         and has_cooled(
           job,
           coat.flash,

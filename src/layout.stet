@@ -1,11 +1,11 @@
 // Places the screens and dryers so that a job prints within its budget.
 //
 // The dryers cut the ring into bays: bay 0 comes before the first dryer, and bay N follows the Nth.
-// The flashes cut the inks into runs, each of which ends with a flashed ink or the job's last one.
-// A run's screens stand side by side, in the bay before the dryer that flashes it.
+// The flashes cut the inks into stretches, each of which ends with a flashed ink or the job's last
+// one. A stretch's screens stand side by side, in the bay before the dryer that flashes it.
 //
 // The first station of a bay can't print right after a flash. So it's either empty, or it belongs
-// to the bay's lead: a run that the shirt reaches when the dryer before it is idle.
+// to the bay's lead: a stretch that the shirt reaches when the dryer before it is idle.
 import ./budget { Budget, is_cheapest, is_enough }
 import ./coats { is_after_only_dryer, is_ready_for_undercoats }
 import ./ink_order { flashes_are_counted, is_print_order }
@@ -23,13 +23,13 @@ type Leg { revolution: Int, bay: Size }
 // Where an ink is printed. `offset` counts the screens before it, among its bay's lead or others.
 type Place { leg: Leg, is_lead: Bool, offset: Size }
 
-// The number of screens in the bay's lead, and in its other runs.
+// The number of screens in the bay's lead, and in its other stretches.
 type Bay { lead: Size = 0, others: Size = 0 }
 
 type Ring { dryers: Size, ends_on_flash: Bool }
 
 // `budget` has to be the cheapest one for this order. With more dryers than it needs, a job may
-// have too few runs to lead the bays.
+// have too few stretches to lead the bays.
 pub fn arrange(job: Job, order: [Size], budget: Budget) -> Plan {
   proved require is_print_order(job, order)
   proved require is_cheapest(job, job.ends_on_flash(order), budget)
@@ -73,8 +73,8 @@ pub fn arrange(job: Job, order: [Size], budget: Budget) -> Plan {
   found
 }
 
-// Gives each ink its place, from whether each is flashed. Until the idle passes are spent, a run
-// skips a dryer whenever that makes it the lead of a bay that has none.
+// Gives each ink its place, from whether each is flashed. Until the idle passes are spent, a
+// stretch passes an idle dryer whenever that makes it the lead of a bay that has none.
 fn assign_bays(flashes: [Bool], ring: Ring, idle_passes: Size) -> (List<Place>, List<Bay>) {
   proved require can_spend(flashes, ring, idle_passes)
   claim result.0.size == flashes.size and are_seated(ring, result.0, result.1)
@@ -93,16 +93,16 @@ fn assign_bays(flashes: [Bool], ring: Ring, idle_passes: Size) -> (List<Place>, 
   var places: List<Place> = [Place { leg: Leg { revolution: 1, bay: 0 }, is_lead: true, offset: 0 }]
   bays[0].lead = 1
   for at in 1..flashes.size {
-    spec skips = idle_passes - idle_passes_left
+    spec spent = idle_passes - idle_passes_left
 
-    invariant places.size == at and 0 <= skips <= idle_passes
+    invariant places.size == at and 0 <= spent <= idle_passes
     invariant are_seated(ring, places, bays)
     invariant bays[0].lead > 0
     invariant places[at - 1].leg.revolution <= 2 * at
     invariant every bay in bays { bay.lead <= at and bay.others <= at }
-    invariant passes_before(ring, places[at - 1].leg) == flashes_before(flashes, at - 1) + skips
-    invariant room_for(bays) == at + last_bay_of(ring) - skips
-    invariant if idle_passes_left > 0 { is_skipping(ring, bays, places[at - 1].leg, skips) }
+    invariant passes_before(ring, places[at - 1].leg) == flashes_before(flashes, at - 1) + spent
+    invariant room_for(bays) == at + last_bay_of(ring) - spent
+    invariant if idle_passes_left > 0 { is_spending(ring, bays, places[at - 1].leg, spent) }
 
     var leg = places[at - 1].leg, is_lead = places[at - 1].is_lead
     if flashes[at - 1] {
@@ -122,9 +122,10 @@ fn assign_bays(flashes: [Bool], ring: Ring, idle_passes: Size) -> (List<Place>, 
   (places, bays)
 }
 
-// Between the last dryer and the first, a run could stand at either end of the station numbers. If
-// the job ends on a flash, it goes in bay 0, where the first run's idle screens cool the shirt. If
-// not, it goes in the last bay, so that the job's last inks don't start another revolution.
+// Between the last dryer and the first, a stretch could stand at either end of the station numbers.
+// If the job ends on a flash, it goes in bay 0, where the first stretch's idle screens cool the
+// shirt. If not, it goes in the last bay, so that the job's last inks don't start another
+// revolution.
 fn Ring.last_bay(self) -> Size {
   if @ends_on_flash { @dryers - 1 } else { @dryers }
 }
@@ -153,7 +154,7 @@ fn number_dryers(bays: [Bay], dryers: Size) -> List<Int> {
   dryer_stations
 }
 
-// The stations that come before the bay's other runs: its lead, or else a cooling gap.
+// The stations that come before the bay's other stretches: its lead, or else a cooling gap.
 fn Bay.front(self) -> Int { max(@lead, 1) }
 
 fn Bay.width(self) -> Int {

@@ -33,7 +33,7 @@ test "on a full press, an idle screen cools the shirt" {
   expect trip(job_of(3, 1, "FF")) == "1.1+1.3 2.2+2.3"
 }
 
-// Only the number of runs, and not their lengths, decides where they go.
+// Only the number of stretches, and not their lengths, decides where they go.
 test "every press, from full to roomy, gets a valid plan that uses each of its dryers" {
   for flashes in 1..=24 {
     for pattern in ["F".repeat(flashes), "F".repeat(flashes) + "w", "wF".repeat(flashes) + "ww"] {

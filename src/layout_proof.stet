@@ -20,8 +20,8 @@ spec fn is_used(ring: Ring, leg: Leg) -> Bool {
 // The stations that the bays would take if each one without a lead had a cooling gap.
 spec fn room_for(bays: [Bay]) -> Int { bays.sum(bay => max(bay.lead, 1) + bay.others) }
 
-// Whether there are enough runs to spend the idle passes. Each run after the first spends one,
-// except that with an even number of dryers, one run has to change over to the odd bays.
+// Whether there are enough stretches to spend the idle passes. Each stretch after the first spends
+// one, except that with an even number of dryers, one stretch has to change over to the odd bays.
 spec fn can_spend(flashes: [Bool], ring: Ring, idle_passes: Int) -> Bool {
   flashes.size > 0
     and ring.ends_on_flash == flashes[flashes.size - 1]
@@ -31,14 +31,14 @@ spec fn can_spend(flashes: [Bool], ring: Ring, idle_passes: Int) -> Bool {
       or idle_passes + Int(ring.dryers % 2 == 0) <= flashes_before(flashes, flashes.size - 1))
 }
 
-// While there are idle passes to spend, the runs lead the even bays on the first revolution, and
-// the odd ones on the second.
-spec fn is_skipping(ring: Ring, bays: [Bay], leg: Leg, skips: Int) -> Bool {
+// While there are idle passes to spend, the stretches lead the even bays on the first revolution,
+// and the odd ones on the second.
+spec fn is_spending(ring: Ring, bays: [Bay], leg: Leg, spent: Int) -> Bool {
   passes = leg.bay + if leg.revolution == 2 { ring.dryers } else { 0 }
   is_even = ring.dryers % 2 == 0
   has_changed_over = is_even and passes >= last_bay_of(ring) + Int(not ring.ends_on_flash)
   1 <= leg.revolution <= 2
-    and passes == 2 * skips + Int(has_changed_over)
+    and passes == 2 * spent + Int(has_changed_over)
     and every number, bay in bays {
       (bay.lead > 0)
         == if number % 2 == 0 {
@@ -89,8 +89,8 @@ spec fn are_in_turn(flashes: [Bool], ring: Ring, places: [Place]) -> Bool {
   }
 }
 
-// There could only be too few runs if every flash had its own dryer, with no gap after any. But
-// then one dryer fewer would do.
+// There could only be too few stretches if every flash had its own dryer, with no gap after any.
+// But then one dryer fewer would do.
 proof fn cheapest_can_be_spent(job: Job, flashes: [Bool], ring: Ring, budget: Budget) {
   require flashes.size > 0, flashes_before(flashes, flashes.size) == job.flash_count()
   require ring.ends_on_flash == flashes[flashes.size - 1], ring.dryers == budget.dryers

@@ -28,7 +28,7 @@ Options is cli.Cli { job as "JOB" }
 // Each failure holds its message for the operator.
 type Failure = cannot_fit(Text) | bad_input(Text) | lost_output(Text)
 
-fn run(options: Options) {
+fn print_sheet(options: Options) {
   // What's worded for the operator is the planner's own answer, for what's left of the job that was
   // read.
   claim before Run.new(as_read) { job_file.parse returned as_read }
@@ -50,12 +50,12 @@ fn run(options: Options) {
     fail Failure.bad_input(place + mistake.problem.message())
   }
 
-  this_run = Run(job)
-  plan = planner.best_plan(this_run.job()) catch refusal {
-    fail Failure.cannot_fit("the job can't fit: {report.explanation(this_run, refusal)}")
+  run = Run(job)
+  plan = planner.best_plan(run.job()) catch refusal {
+    fail Failure.cannot_fit("the job can't fit: {report.explanation(run, refusal)}")
   }
 
-  io.with_stdout(add => add(report.setup_sheet(this_run, plan))) catch e {
+  io.with_stdout(add => add(report.setup_sheet(run, plan))) catch e {
     fail Failure.lost_output("the output is incomplete: {e.text()}")
   }
 }
@@ -67,7 +67,7 @@ fn report_error(exit_code: u8, message: Str) -> u8 {
 
 fn main() -> u8 {
   options = cli.read<Options>("carousel") catch e { return cli.report(e) }
-  run(options) catch failure {
+  print_sheet(options) catch failure {
     return match failure {
       :cannot_fit(message) => report_error(1, message)
       :bad_input(message) => report_error(2, message)

@@ -178,11 +178,11 @@ pub spec fn flashes_at_once(plan: Plan) -> Bool {
 }
 
 pub spec fn is_flashed_at_once(dryer_stations: [Int], step: Step) -> Bool {
-  (every coat in step.undercoats { skips_no_dryer(dryer_stations, coat.print, coat.flash) })
-    and if step.flash is some(flash) { skips_no_dryer(dryer_stations, step.print, flash) }
+  (every coat in step.undercoats { passes_no_dryer(dryer_stations, coat.print, coat.flash) })
+    and if step.flash is some(flash) { passes_no_dryer(dryer_stations, step.print, flash) }
 }
 
-pub spec fn skips_no_dryer(dryer_stations: [Int], print: Stop, flash: Stop) -> Bool {
+pub spec fn passes_no_dryer(dryer_stations: [Int], print: Stop, flash: Stop) -> Bool {
   every station in dryer_stations {
     met_in = print.revolution + Int(station < print.station)
     flash.revolution < met_in or (flash.revolution == met_in and flash.station <= station)
