@@ -6,7 +6,7 @@
 // applies.
 import ./coats { is_shifted }
 import ./ink_order { is_flashed_finisher, is_print_order, undercoats_are_counted }
-import ./job { Job, extra_coats, undercoats_of }
+import ./job { Job, extra_coats, has_flashed_coat, undercoats_of }
 import ./lower_bound
 import ./one_dryer { can_be_quick, fewest_coats, is_quick, revolutions_for }
 import ./plan {
@@ -211,7 +211,7 @@ proof fn no_room_for_another(job: Job, plan: Plan, dryer: Int) {
 pub proof fn valid_plan_has_room(job: Job, plan: Plan) {
   require is_valid(job, plan)
   claim job.stations >= job.inks.size
-  claim if any ink in job.inks { ink.needs_flash or ink.coats > 1 } {
+  claim if has_flashed_coat(job) {
     plan.dryer_stations.size > 0 and job.dryers > 0 and job.stations > job.inks.size
   }
 

@@ -30,6 +30,11 @@ pub fn Job.ends_on_flash(self, order: [Size]) -> Bool {
   order.last() is some(last) and @inks[last].needs_flash
 }
 
+// Whether the job needs a dryer, as the proofs know it.
+pub spec fn has_flashed_coat(job: Job) -> Bool {
+  any ink in job.inks { ink.needs_flash or ink.coats > 1 }
+}
+
 // The coats that this ink has under its last one.
 pub spec fn undercoats_of(job: Job, ink: Int) -> Int {
   if 0 <= ink < job.inks.size { job.inks[ink].coats - 1 } else { 0 }

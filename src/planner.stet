@@ -3,7 +3,7 @@ import ./budget
 import ./coats
 import ./coats_bound
 import ./ink_order { is_print_order }
-import ./job { Job }
+import ./job { Job, has_flashed_coat }
 import ./layout
 import ./lower_bound
 import ./one_dryer
@@ -17,59 +17,59 @@ pub type Refusal =
   | no_dryer
   | too_few_stations(needed: Int)
 
-pub fn best_plan(job: Job) -> Plan {
-  claim if succeeds { is_valid(job, result) }
-  claim if succeeds { never_prints_hot(job, result) and flashes_at_once(result) }
-  claim if succeeds {
-    every other: Plan {
-      if is_valid(job, other) { result.revolutions <= other.revolutions }
+// Whether no valid plan takes fewer revolutions.
+pub spec fn is_quickest(job: Job, plan: Plan) -> Bool {
+  every other: Plan {
+    if is_valid(job, other) { plan.revolutions <= other.revolutions }
+  }
+}
+
+// Whether every valid plan that prints the inks in this order takes more revolutions.
+pub spec fn beats_order(job: Job, plan: Plan, order: [Size]) -> Bool {
+  every other: Plan {
+    if is_valid(job, other) and print_order(other) == order { plan.revolutions < other.revolutions }
+  }
+}
+
+// Whether no valid plan prints the same order as quickly with fewer dryers.
+pub spec fn has_fewest_dryers(job: Job, plan: Plan) -> Bool {
+  every other: Plan {
+    if is_valid(job, other)
+        and print_order(other) == print_order(plan)
+        and other.revolutions == plan.revolutions {
+      plan.dryer_stations.size <= other.dryer_stations.size
     }
   }
+}
+
+pub fn best_plan(job: Job) -> Plan {
+  // The plan keeps the rules, and no other that keeps them is better.
+  claim if succeeds { is_valid(job, result) }
+  claim if succeeds { never_prints_hot(job, result) and flashes_at_once(result) }
+  claim if succeeds { is_quickest(job, result) }
+  claim if succeeds { has_fewest_dryers(job, result) }
 
   // The inks only leave their usual order if that saves a revolution.
   claim if succeeds {
     ink_order.usual_order(job) returns usual
-      and (print_order(result) == usual or every other: Plan {
-        if is_valid(job, other) and print_order(other) == usual {
-          result.revolutions < other.revolutions
-        }
-      })
+      and (print_order(result) == usual or beats_order(job, result, usual))
   }
 
-  // The plan is marked as reordered just if every plan in the usual order takes more revolutions.
+  // The operator is told of a new order just if it saves one.
   claim if succeeds {
     ink_order.usual_order(job) returns usual
-      and result.is_reordered == every other: Plan {
-        if is_valid(job, other) and print_order(other) == usual {
-          result.revolutions < other.revolutions
-        }
-      }
+      and result.is_reordered == beats_order(job, result, usual)
   }
 
-  // The same order can't be printed as quickly with fewer dryers.
-  claim if succeeds {
-    every other: Plan {
-      if is_valid(job, other)
-          and print_order(other) == print_order(result)
-          and other.revolutions == result.revolutions {
-        result.dryer_stations.size <= other.dryer_stations.size
-      }
-    }
-  }
-
+  // A job is only refused if it has no plan, and the reason that's given is true.
   claim if fails {
     every other: Plan { not is_valid(job, other) }
   }
 
-  // The reason that's given is true.
   claim if fails :circle(inks) { ink_order.is_circle(job, inks) }
-  claim if fails :no_dryer {
-    job.dryers == 0 and any ink in job.inks { ink.needs_flash or ink.coats > 1 }
-  }
-
+  claim if fails :no_dryer { job.dryers == 0 and has_flashed_coat(job) }
   claim if fails :too_few_stations(needed) {
-    job.stations < needed
-      and needed == job.inks.size + Int(job.inks.any(ink => ink.needs_flash or ink.coats > 1))
+    job.stations < needed and needed == job.inks.size + Int(has_flashed_coat(job))
   }
 
   // Every job gets a plan or a refusal. The exception is a count that would take 2^63 orders to
@@ -80,9 +80,7 @@ pub fn best_plan(job: Job) -> Plan {
   prove every other: Plan {
     if is_valid(job, other) {
       job.stations >= job.inks.size
-        and if any ink in job.inks { ink.needs_flash or ink.coats > 1 } {
-          job.dryers > 0 and job.stations > job.inks.size
-        }
+        and if has_flashed_coat(job) { job.dryers > 0 and job.stations > job.inks.size }
     }
   } by {
     coats_bound.valid_plan_has_room(job, other)
@@ -199,8 +197,10 @@ fn best_last_coats(job: Job, usual: [Size]) -> Plan {
 
   found = layout.arrange(job, order, chosen)
 
-  // This is proved to pass too.
-  if found.revolutions != best.revolutions { panic("the plan failed its check") }
+  // The layout is proved to meet the count. The test stays for builds made without the proofs.
+  if found.revolutions != best.revolutions {
+    panic("the layout doesn't take the fewest revolutions")
+  }
 
   found
 }
