@@ -51,11 +51,11 @@ fn print_sheet(options: Options) {
   }
 
   run = Run(job)
-  plan = planner.best_plan(run.job()) catch refusal {
+  best = planner.best_plan(run.job()) catch refusal {
     fail Failure.cannot_fit("the job can't fit: {report.explanation(run, refusal)}")
   }
 
-  io.with_stdout(add => add(report.setup_sheet(run, plan))) catch e {
+  io.with_stdout(add => add(report.setup_sheet(run, best))) catch e {
     fail Failure.lost_output("the output is incomplete: {e.text()}")
   }
 }

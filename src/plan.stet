@@ -25,12 +25,7 @@ pub fn Step.print_of(self, coat: Size) -> Stop {
 
 // The steps are in the order that a shirt meets them. A station that no step names for a revolution
 // is idle in it.
-pub data Plan {
-  revolutions: Int,
-  dryer_stations: List<Int>,
-  steps: List<Step>,
-  is_reordered: Bool = false,  // Whether the inks left their usual order to save revolutions.
-}
+pub data Plan { revolutions: Int, dryer_stations: List<Int>, steps: List<Step> }
 
 pub spec fn print_order(plan: Plan) -> [Size] { plan.steps.map(step => step.ink) }
 

@@ -12,6 +12,11 @@ import ./plan {
   print_order, valid_plan_never_prints_hot,
 }
 
+pub data BestPlan {
+  plan: Plan,
+  is_reordered: Bool,  // Whether the inks left their usual order to save revolutions.
+}
+
 pub type Refusal =
   | circle(List<Size>)  // Each ink has to go down after the next, and the last after the first.
   | no_dryer
@@ -42,23 +47,26 @@ pub spec fn has_fewest_dryers(job: Job, plan: Plan) -> Bool {
   }
 }
 
-pub fn best_plan(job: Job) -> Plan {
+pub fn best_plan(job: Job) -> BestPlan {
   // The plan keeps the rules, and no other that keeps them is better.
-  claim if succeeds { is_valid(job, result) }
-  claim if succeeds { never_prints_hot(job, result) and flashes_at_once(result) }
-  claim if succeeds { is_quickest(job, result) }
-  claim if succeeds { has_fewest_dryers(job, result) }
+  claim if succeeds { is_valid(job, result.plan) }
+  claim if succeeds {
+    never_prints_hot(job, result.plan) and flashes_at_once(result.plan)
+  }
+
+  claim if succeeds { is_quickest(job, result.plan) }
+  claim if succeeds { has_fewest_dryers(job, result.plan) }
 
   // The inks only leave their usual order if that saves a revolution.
   claim if succeeds {
     ink_order.usual_order(job) returns usual
-      and (print_order(result) == usual or beats_order(job, result, usual))
+      and (print_order(result.plan) == usual or beats_order(job, result.plan, usual))
   }
 
   // The operator is told of a new order just if it saves one.
   claim if succeeds {
     ink_order.usual_order(job) returns usual
-      and result.is_reordered == beats_order(job, result, usual)
+      and result.is_reordered == beats_order(job, result.plan, usual)
   }
 
   // A job is only refused if it has no plan, and the reason that's given is true.
@@ -93,14 +101,14 @@ pub fn best_plan(job: Job) -> Plan {
   needed = job.inks.size + Int(needs_dryer)
   if job.stations < needed { fail Refusal.too_few_stations(needed) }
 
-  var found = if one_dryer.suits(job) { with_one_dryer(job, usual) } else { on_budget(job, usual) }
-  found.is_reordered = found.steps.map(step => step.ink) != usual
+  found = if one_dryer.suits(job) { with_one_dryer(job, usual) } else { on_budget(job, usual) }
   proof valid_plan_never_prints_hot(job, found)
 
   // This is proved to pass. It stays for builds that are made without the proofs.
   if not passes_check(job, found) { panic("the plan failed its check") }
 
-  found
+  is_reordered = found.steps.map(step => step.ink) != usual
+  BestPlan { plan: found, is_reordered }
 }
 
 // Whether `other` is no quicker than `plan`, and doesn't win a tie with it either.

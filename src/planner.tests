@@ -3,7 +3,7 @@ import ./model
 
 fn wet(after: List<Size> = []) -> Ink { Ink { name: "wet", after } }
 fn flashed(after: List<Size> = []) -> Ink { Ink { name: "flashed", needs_flash: true, after } }
-fn order_of(job: Job) -> List<Size> { best_plan(job).steps.map(step => step.ink) }
+fn order_of(job: Job) -> List<Size> { best_plan(job).plan.steps.map(step => step.ink) }
 
 test "a flashed ink is moved to the end only if that saves a revolution" {
   inks: List<Ink> = [flashed(), wet()]
@@ -20,8 +20,8 @@ test "a job that can't fit is refused with its reason" {
 }
 
 fn revolutions(job: Job) -> Int? {
-  found = best_plan(job) catch _ { return none }
-  found.revolutions
+  best = best_plan(job) catch _ { return none }
+  best.plan.revolutions
 }
 
 test "every small job in a fixed order takes as many revolutions as a full search finds" {
@@ -71,12 +71,12 @@ test "extra coats need a dryer and a station for it" {
   inks: List<Ink> = [wet(), coated(2)]
   expect best_plan(Job { stations: 2, dryers: 0, inks }) fails :no_dryer
   expect best_plan(Job { stations: 2, dryers: 1, inks }) fails :too_few_stations(3)
-  expect best_plan(Job { stations: 9, dryers: 3, inks }).dryer_stations == [3]
+  expect best_plan(Job { stations: 9, dryers: 3, inks }).plan.dryer_stations == [3]
 }
 
 test "on a full press, the screen right after the dryer is the first with the fewest coats" {
   inks: List<Ink> = [coated(9), coated(3), coated(2), coated(2)]
-  found = best_plan(Job { stations: 5, dryers: 1, inks })
+  found = best_plan(Job { stations: 5, dryers: 1, inks }).plan
   expect found.dryer_stations == [3] and found.revolutions == 1 + 12 + 1
 }
 

@@ -1,14 +1,14 @@
 // Words a plan, or the reason that there's none, for the operator.
 import ./job { Ink, Job }
 import ./plan { Plan, Stop, is_valid }
-import ./planner { Refusal }
+import ./planner { BestPlan, Refusal }
 import ./skips { Run }
 
 // One station, or a range of them, and what it holds or does.
 type Row { stations: Text, text: Text }
 
-pub fn setup_sheet(run: Run, plan: Plan) -> Text {
-  proved require is_valid(run.job(), plan)
+pub fn setup_sheet(run: Run, best: BestPlan) -> Text {
+  proved require is_valid(run.job(), best.plan)
   claim never panics
 
   // The sheet says what was skipped.
@@ -18,19 +18,20 @@ pub fn setup_sheet(run: Run, plan: Plan) -> Text {
 
   // Between the summary and the layout, there's the new order if there is one, and otherwise
   // nothing.
-  claim if plan.is_reordered {
-    result.starts_with("{summary(run, plan)}{reordered_line(run.job(), plan)}\nLayout\n")
+  claim if best.is_reordered {
+    result.starts_with("{summary(run, best.plan)}{reordered_line(run.job(), best.plan)}\nLayout\n")
   } else {
-    result.starts_with("{summary(run, plan)}\nLayout\n")
+    result.starts_with("{summary(run, best.plan)}\nLayout\n")
   }
 
   job = run.job()
+  plan = best.plan
   layout = layout_rows(job, plan)
   var width = 0
   for row in layout { width = max(width, row.stations.size) }
 
   var sheet = summary(run, plan)
-  if plan.is_reordered { sheet.add(reordered_line(job, plan)) }
+  if best.is_reordered { sheet.add(reordered_line(job, plan)) }
 
   add_section(edit sheet, "Layout", layout, width)
   for index, rows in revolution_rows(job, plan) {
