@@ -47,8 +47,9 @@ pub spec fn revolutions_for(job: Job, order: [Size]) -> Int {
   job.flash_count() + fewest_coats(job) - Int(is_quick(job, order))
 }
 
-// Other jobs have a dryer and a gap, or several dryers, in the plan for their last coats. There
-// each undercoat takes just one revolution, wherever its screen stands.
+// Whether this module plans the job: it has extra coats, and either flashes no last coat or fills
+// the press. Any other job with extra coats has a dryer and a gap, or several dryers, in the plan
+// for its last coats. There each undercoat takes just one revolution, wherever its screen stands.
 pub fn suits(job: Job) -> Bool {
   job.has_extra_coats() and (job.flash_count() == 0 or job.stations == job.inks.size + 1)
 }

@@ -142,6 +142,8 @@ fn inks_under(job: Job, tops: [Size]) -> Map<Size, Size> {
   claim never panics
   claim terminates
 
+  // One of `tops` may also be found under another. It's in the queue already, and going through
+  // its orders a second time would only be slower.
   queued_first = Set.of(tops)
   var found = Map<Size, Size>(), queue = copy tops, at = 0
   while at < queue.size {
