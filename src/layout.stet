@@ -11,8 +11,8 @@ import ./coats { is_after_only_dryer, is_ready_for_undercoats }
 import ./ink_order { flashes_are_counted, is_print_order }
 import ./job { Job }
 import ./plan {
-  Plan, Step, Stop, cools_after_flashes, has_one_layout, is_before, is_right_after,
-  last_coats_are_valid, flashes_at_once, moves_forward, print_order, stays_on_press,
+  Plan, Step, Stop, cools_after_flashes, has_one_layout, last_coats_are_valid, flashes_at_once,
+  moves_forward, neighbors_suffice, print_order, stays_on_press,
 }
 
 part layout_proof

@@ -208,23 +208,12 @@ proof fn layout_keeps_rules(
       < first_station(bays, places[at].leg.bay + 1) - 1
   }
 
-  // Each stop comes after the one before it, and a print isn't right after a flash.
-  prove every step in plan.steps {
-    if step.flash is some(flash) { is_before(step.print, flash) }
+  // The revolutions never go back, so no ink is later than the last.
+  prove every j in 0..places.size {
+    every i in 0..j { places[i].leg.revolution <= places[j].leg.revolution }
   }
 
-  prove every at in 1..plan.steps.size {
-    is_before(plan.steps[at - 1].flash else plan.steps[at - 1].print, plan.steps[at].print)
-  }
-
-  prove every at in 1..plan.steps.size {
-    if plan.steps[at - 1].flash is some(flash) {
-      not is_right_after(job, flash, plan.steps[at].print)
-    }
-  }
-
-  prove moves_forward(plan.steps)
-  prove stays_on_press(job, plan)
+  neighbors_suffice(job, plan)
 }
 
 proof fn flashes_at_next_dryer(
