@@ -1,6 +1,8 @@
 // These tests run the real main on a simulated machine.
 import server/scenarios { CommandResult, run_command, start_command, write_file }
 
+with scenarios
+
 const job_text = "stations: 3\ndryers: 1\ninks: white, red\nflash: white\norder: white < red\n"
 
 const sheet = """
@@ -28,7 +30,24 @@ fn failure(exit_code: u8, message: Str) -> CommandResult {
   CommandResult { exit_code, stderr: "carousel: {message}\n" }
 }
 
-test "the job comes from a file or standard input" with scenarios {
+fn on_six_stations(lines: Str) -> Text { "stations: 6\ndryers: 1\n{lines}\n" }
+
+fn expect_result(input: Str, expected: CommandResult) {
+  with_tool(() => { expect run_command("", input: input) == expected })
+}
+
+fn expect_sheet(input: Str, stdout: Str) { expect_result(input, CommandResult { stdout }) }
+
+fn expect_refusal(input: Str, reason: Str) {
+  expect_result(input, failure(1, "the job can't fit: {reason}"))
+}
+
+// The press takes two lines, so the first of these is line 3.
+fn expect_mistake(lines: Str, message: Str) {
+  expect_result(on_six_stations(lines), failure(2, message))
+}
+
+test "the job comes from a file or standard input" {
   with_tool(() => {
     expect run_command("shirt.job") == CommandResult { stdout: sheet }
     expect run_command("", input: job_text) == CommandResult { stdout: sheet }
@@ -36,14 +55,14 @@ test "the job comes from a file or standard input" with scenarios {
   })
 }
 
-test "a job that can't fit exits with 1" with scenarios {
+test "a job that can't fit exits with 1" {
   with_tool(() => {
     expect run_command("", input: job_text + "order: red < white")
       == failure(1, "the job can't fit: its ink order goes in a circle: white < red < white")
   })
 }
 
-test "a job file that's wrong or unreadable exits with 2" with scenarios {
+test "a job file that's wrong or unreadable exits with 2" {
   with_tool(() => {
     expect run_command("", input: job_text + "flash: blue")
       == failure(2, "line 6: \"blue\" isn't on an \"inks:\" line")
@@ -55,70 +74,64 @@ test "a job file that's wrong or unreadable exits with 2" with scenarios {
   })
 }
 
-fn run_on_six_stations(lines: Str) -> CommandResult {
-  run_command("", input: "stations: 6\ndryers: 1\n{lines}\n")
-}
-
-test "two lines that are run together are pointed out" with scenarios {
+test "two lines that are run together are pointed out" {
   reason = "can't name an ink, since it has a colon: put each key on a line of its own"
-  with_tool(() => {
-    expect run_on_six_stations("inks: white, red flash: white")
-      == failure(2, "line 3: \"red flash: white\" {reason}")
-  })
+  expect_mistake("inks: white, red flash: white", "line 3: \"red flash: white\" {reason}")
 }
 
-test "a note at the end of a line is pointed out" with scenarios {
+test "a note at the end of a line is pointed out" {
   reason = "can't name an ink, since it has a #: put a comment on a line of its own"
-  with_tool(() => {
-    expect run_on_six_stations("inks: white, red # top, wet on wet")
-      == failure(2, "line 3: \"red # top\" {reason}")
-    expect run_on_six_stations("inks: white, red\nflash: white #note: 8 seconds")
-      == failure(2, "line 4: \"white #note: 8 seconds\" {reason}")
-  })
+  expect_mistake("inks: white, red # top, wet on wet", "line 3: \"red # top\" {reason}")
+  expect_mistake(
+    "inks: white, red\nflash: white #note: 8 seconds",
+    "line 4: \"white #note: 8 seconds\" {reason}",
+  )
 }
 
-test "a wrapped line that starts with an ink such as #1 is pointed out" with scenarios {
+test "a wrapped line that starts with an ink such as #1 is pointed out" {
   advice = "keep a list on one line, or put a space after a comment's #"
-  refused = failure(2, "line 5: a line can't start with # and a digit: {advice}")
-  with_tool(() => {
-    expect run_on_six_stations("inks: #1, #2\nflash:\n#1") == refused
-    expect run_on_six_stations("flash: #3\ninks: #1, #2\n  #3, mix 3:1") == refused
-  })
+  message = "line 5: a line can't start with # and a digit: {advice}"
+  expect_mistake("inks: #1, #2\nflash:\n#1", message)
+  expect_mistake("flash: #3\ninks: #1, #2\n  #3, mix 3:1", message)
 }
 
-test "one ink that's typed in two ways is pointed out" with scenarios {
-  with_tool(() => {
-    expect run_on_six_stations("inks: white, red\ninks: Red\nflash: red")
-      == failure(2, `line 4: "Red" is listed twice, first as "red"`)
-    expect run_on_six_stations("inks: caf\u{e9}, black, cafe\u{301}")
-      == failure(2, "line 3: \"cafe\u{301}\" is listed twice, first as \"caf\u{e9}\"")
-    expect run_on_six_stations("inks: white base, red, White  base")
-      == failure(2, `line 3: "White  base" is listed twice, first as "white base"`)
-    expect run_on_six_stations("inks: white, red\nflash: White")
-      == failure(2, `line 4: "White" isn't on an "inks:" line`)
-  })
+test "one ink that's typed in two ways is pointed out" {
+  expect_mistake(
+    "inks: white, red\ninks: Red\nflash: red",
+    `line 4: "Red" is listed twice, first as "red"`,
+  )
+  expect_mistake(
+    "inks: caf\u{e9}, black, cafe\u{301}",
+    "line 3: \"cafe\u{301}\" is listed twice, first as \"caf\u{e9}\"",
+  )
+  expect_mistake(
+    "inks: white base, red, White  base",
+    `line 3: "White  base" is listed twice, first as "white base"`,
+  )
+  expect_mistake("inks: white, red\nflash: White", `line 4: "White" isn't on an "inks:" line`)
 }
 
-test "invisible characters don't make an ink" with scenarios {
-  with_tool(() => {
-    expect run_on_six_stations("inks: white, white\u{200b}, red\nskip: white")
-      == failure(2, "line 3: \"white\u{200b}\" is listed twice, first as \"white\"")
-    pasted = "Rose\u{ad}\u{301} \u{feff} base"
-    expect run_on_six_stations("inks: ros\u{e9} base, red\ninks: {pasted}")
-      == failure(2, "line 4: \"{pasted}\" is listed twice, first as \"ros\u{e9} base\"")
-    expect run_on_six_stations("inks: white, \u{200b} \u{2060}, red")
-      == failure(2, "line 3: an ink's name is missing")
-  })
+test "invisible characters don't make an ink" {
+  expect_mistake(
+    "inks: white, white\u{200b}, red\nskip: white",
+    "line 3: \"white\u{200b}\" is listed twice, first as \"white\"",
+  )
+  pasted = "Rose\u{ad}\u{301} \u{feff} base"
+  expect_mistake(
+    "inks: ros\u{e9} base, red\ninks: {pasted}",
+    "line 4: \"{pasted}\" is listed twice, first as \"ros\u{e9} base\"",
+  )
+  expect_mistake("inks: white, \u{200b} \u{2060}, red", "line 3: an ink's name is missing")
 }
 
-test "names that only look like slips get their sheet" with scenarios {
+test "names that only look like slips get their sheet" {
   lines = """
     # Note: #1 press
     inks: Blue #2, mix 3:1, rose, rosé
     flash: Blue #2
     order: Blue #2 < mix 3:1
     """
-  stdout = """
+  expect_sheet(on_six_stations(lines), """
     1 revolution, with 4 screens and 1 dryer
 
     Layout
@@ -136,13 +149,10 @@ test "names that only look like slips get their sheet" with scenarios {
       5  print rose
       6  print rosé
 
-    """
-  with_tool(() => {
-    expect run_on_six_stations(lines) == CommandResult { stdout }
-  })
+    """)
 }
 
-test "white goes down twice from one screen" with scenarios {
+test "white goes down twice from one screen" {
   input = """
     stations: 7
     dryers: 1
@@ -151,7 +161,7 @@ test "white goes down twice from one screen" with scenarios {
     flash: white base
     order: white base < red, gold, navy < black
     """
-  stdout = """
+  expect_sheet(input, """
     2 revolutions, with 5 screens and 1 dryer
 
     Layout
@@ -175,13 +185,10 @@ test "white goes down twice from one screen" with scenarios {
       6  print navy
       7  print black
 
-    """
-  with_tool(() => {
-    expect run_command("", input: input) == CommandResult { stdout }
-  })
+    """)
 }
 
-test "two inks each get two coats" with scenarios {
+test "two inks each get two coats" {
   input = """
     stations: 5
     dryers: 2
@@ -190,7 +197,7 @@ test "two inks each get two coats" with scenarios {
     coats: 2 of white, 2 of gold
     order: white < gold
     """
-  stdout = """
+  expect_sheet(input, """
     3 revolutions, with 2 screens and 2 dryers
 
     Layout
@@ -214,13 +221,10 @@ test "two inks each get two coats" with scenarios {
       4  print gold (coat 2 of 2)
       5  flash
 
-    """
-  with_tool(() => {
-    expect run_command("", input: input) == CommandResult { stdout }
-  })
+    """)
 }
 
-test "a last coat isn't flashed unless the job asks" with scenarios {
+test "a last coat isn't flashed unless the job asks" {
   input = """
     stations: 3
     dryers: 1
@@ -228,7 +232,7 @@ test "a last coat isn't flashed unless the job asks" with scenarios {
     coats: 3 of white, 1 of black
     order: white < black
     """
-  stdout = """
+  expect_sheet(input, """
     3 revolutions, with 2 screens and 1 dryer
 
     Layout
@@ -248,13 +252,10 @@ test "a last coat isn't flashed unless the job asks" with scenarios {
       1  print white (coat 3 of 3)
       3  print black
 
-    """
-  with_tool(() => {
-    expect run_command("", input: input) == CommandResult { stdout }
-  })
+    """)
 }
 
-test "an ink with one coat goes first if that saves a revolution" with scenarios {
+test "an ink with one coat goes first if that saves a revolution" {
   input = """
     stations: 3
     dryers: 1
@@ -262,7 +263,7 @@ test "an ink with one coat goes first if that saves a revolution" with scenarios
     flash: white
     coats: 2 of white
     """
-  stdout = """
+  expect_sheet(input, """
     2 revolutions, with 2 screens and 1 dryer
     Reordered for fewer revolutions: red, white
 
@@ -280,13 +281,10 @@ test "an ink with one coat goes first if that saves a revolution" with scenarios
       2  print white (coat 2 of 2)
       3  flash
 
-    """
-  with_tool(() => {
-    expect run_command("", input: input) == CommandResult { stdout }
-  })
+    """)
 }
 
-test "a shirt goes right around to cool" with scenarios {
+test "a shirt goes right around to cool" {
   input = """
     stations: 2
     dryers: 1
@@ -294,7 +292,7 @@ test "a shirt goes right around to cool" with scenarios {
     flash: white
     coats: 2 of white
     """
-  stdout = """
+  expect_sheet(input, """
     3 revolutions, with 1 screen and 1 dryer
 
     Layout
@@ -311,32 +309,30 @@ test "a shirt goes right around to cool" with scenarios {
       1  print white (coat 2 of 2)
       2  flash
 
-    """
-  with_tool(() => {
-    expect run_command("", input: input) == CommandResult { stdout }
-  })
+    """)
 }
 
-test "extra coats are refused without a dryer or a station for it" with scenarios {
-  with_tool(() => {
-    expect run_command("", input: "stations: 6\ndryers: 0\ninks: white, red\ncoats: 2 of white\n")
-      == failure(1, "the job can't fit: there's no dryer to flash white")
-    short = "it needs 3 stations, for 2 screens and a dryer, and the press has 2"
-    expect run_command("", input: "stations: 2\ndryers: 1\ninks: white, red\ncoats: 2 of red\n")
-      == failure(1, "the job can't fit: {short}")
-  })
+test "extra coats are refused without a dryer or a station for it" {
+  expect_refusal(
+    "stations: 6\ndryers: 0\ninks: white, red\ncoats: 2 of white\n",
+    "there's no dryer to flash white",
+  )
+  short = "it needs 3 stations, for 2 screens and a dryer, and the press has 2"
+  expect_refusal("stations: 2\ndryers: 1\ninks: white, red\ncoats: 2 of red\n", short)
 }
 
-test "a mistake on a coats line is pointed out" with scenarios {
-  with_tool(() => {
-    expect run_on_six_stations("inks: white, red\ncoats: 2 of white\ncoats: 2 of red, 3 of white")
-      == failure(2, `line 5: "white" is given both 2 and 3 coats`)
-    expect run_on_six_stations("inks: white, red\ncoats: white twice")
-      == failure(2, `line 4: give coats as in "coats: 2 of white", with a number from 1 to 9`)
-  })
+test "a mistake on a coats line is pointed out" {
+  expect_mistake(
+    "inks: white, red\ncoats: 2 of white\ncoats: 2 of red, 3 of white",
+    `line 5: "white" is given both 2 and 3 coats`,
+  )
+  expect_mistake(
+    "inks: white, red\ncoats: white twice",
+    `line 4: give coats as in "coats: 2 of white", with a number from 1 to 9`,
+  )
 }
 
-test "the white base is skipped for light shirts" with scenarios {
+test "the white base is skipped for light shirts" {
   input = """
     stations: 8
     dryers: 2
@@ -345,7 +341,7 @@ test "the white base is skipped for light shirts" with scenarios {
     order: white base < red, gold, navy < black
     skip: white base
     """
-  stdout = """
+  expect_sheet(input, """
     1 revolution, with 4 screens and 1 dryer
     Skipped: white base
 
@@ -365,13 +361,10 @@ test "the white base is skipped for light shirts" with scenarios {
         5  print navy
         6  print black
 
-    """
-  with_tool(() => {
-    expect run_command("", input: input) == CommandResult { stdout }
-  })
+    """)
 }
 
-test "skipped inks need no dryer or station, and are named once, as listed" with scenarios {
+test "skipped inks need no dryer or station, and are named once, as listed" {
   input = """
     skip: black
     stations: 3
@@ -383,7 +376,7 @@ test "skipped inks need no dryer or station, and are named once, as listed" with
     order: white base < red, gold, navy < black
     skip: white base, black
     """
-  stdout = """
+  expect_sheet(input, """
     1 revolution, with 3 screens and 0 dryers
     Skipped: white base, black
 
@@ -397,13 +390,10 @@ test "skipped inks need no dryer or station, and are named once, as listed" with
       2  print gold
       3  print navy
 
-    """
-  with_tool(() => {
-    expect run_command("", input: input) == CommandResult { stdout }
-  })
+    """)
 }
 
-test "the inks that aren't skipped keep their coats and flashes" with scenarios {
+test "the inks that aren't skipped keep their coats and flashes" {
   input = """
     stations: 4
     dryers: 1
@@ -413,7 +403,7 @@ test "the inks that aren't skipped keep their coats and flashes" with scenarios 
     order: white < glitter, red
     skip: glitter
     """
-  stdout = """
+  expect_sheet(input, """
     2 revolutions, with 2 screens and 1 dryer
     Skipped: glitter
 
@@ -432,43 +422,44 @@ test "the inks that aren't skipped keep their coats and flashes" with scenarios 
       2  flash
       4  print red
 
-    """
-  with_tool(() => {
-    expect run_command("", input: input) == CommandResult { stdout }
-  })
+    """)
 }
 
-test "a refusal for no dryer or too few stations leaves out the skipped inks" with scenarios {
+test "a refusal for no dryer or too few stations leaves out the skipped inks" {
   inks = "inks: white base, red, gold, navy, black\nskip: white base"
-  with_tool(() => {
-    expect run_command("", input: "stations: 8\ndryers: 0\n{inks}\nflash: white base, gold\n")
-      == failure(1, "the job can't fit: there's no dryer to flash gold")
-    expect run_command("", input: "stations: 3\ndryers: 1\n{inks}\nflash: white base\n")
-      == failure(1, "the job can't fit: it needs 4 stations, for 4 screens, and the press has 3")
-  })
+  expect_refusal(
+    "stations: 8\ndryers: 0\n{inks}\nflash: white base, gold\n",
+    "there's no dryer to flash gold",
+  )
+  expect_refusal(
+    "stations: 3\ndryers: 1\n{inks}\nflash: white base\n",
+    "it needs 4 stations, for 4 screens, and the press has 3",
+  )
 }
 
-test "a mistake in a job with skip lines is pointed out" with scenarios {
-  with_tool(() => {
-    expect run_on_six_stations("inks: white, red\nskip: White")
-      == failure(2, `line 4: "White" isn't on an "inks:" line`)
-    expect run_on_six_stations("inks: white, red\nskip: red\nskip: white")
-      == failure(2, "every ink is skipped, so there's nothing to print")
-    expect run_on_six_stations("inks: white, red\nskip: white\ncoats: 2 of white, 3 of white")
-      == failure(2, `line 5: "white" is given both 2 and 3 coats`)
-  })
+test "a mistake in a job with skip lines is pointed out" {
+  expect_mistake("inks: white, red\nskip: White", `line 4: "White" isn't on an "inks:" line`)
+  expect_mistake(
+    "inks: white, red\nskip: red\nskip: white",
+    "every ink is skipped, so there's nothing to print",
+  )
+  expect_mistake(
+    "inks: white, red\nskip: white\ncoats: 2 of white, 3 of white",
+    `line 5: "white" is given both 2 and 3 coats`,
+  )
 }
 
-test "white still goes under black when the ink between them is skipped" with scenarios {
+test "white still goes under black when the ink between them is skipped" {
   order = each("order: white < red < black", "order: red < black\norder: white < red")
   with_tool(() => {
-    planned = run_on_six_stations("inks: black, red, white\n{order}\nskip: red")
+    input = on_six_stations("inks: black, red, white\n{order}\nskip: red")
+    planned = run_command("", input: input)
     expect planned.stdout.ends_with("  1  print white\n    2  print black\n")
   })
 }
 
-test "the sheet says that the base was moved on top" with scenarios {
-  stdout = """
+test "the sheet says that the base was moved on top" {
+  expect_sheet(on_six_stations("inks: white base, red, gold, navy, black\nflash: white base"), """
     1 revolution, with 5 screens and 1 dryer
     Reordered for fewer revolutions: red, gold, navy, black, white base
 
@@ -488,16 +479,12 @@ test "the sheet says that the base was moved on top" with scenarios {
       5  print white base
       6  flash
 
-    """
-  with_tool(() => {
-    expect run_on_six_stations("inks: white base, red, gold, navy, black\nflash: white base")
-      == CommandResult { stdout }
-  })
+    """)
 }
 
-test "the new order comes under the skipped inks, and leaves them out" with scenarios {
+test "the new order comes under the skipped inks, and leaves them out" {
   input = "stations: 3\ndryers: 1\ninks: white base, gold, red\nflash: white base\nskip: gold\n"
-  stdout = """
+  expect_sheet(input, """
     1 revolution, with 2 screens and 1 dryer
     Skipped: gold
     Reordered for fewer revolutions: red, white base
@@ -512,13 +499,10 @@ test "the new order comes under the skipped inks, and leaves them out" with scen
       2  print white base
       3  flash
 
-    """
-  with_tool(() => {
-    expect run_command("", input: input) == CommandResult { stdout }
-  })
+    """)
 }
 
-test "an ink that's pulled ahead through a skipped one is in its usual order" with scenarios {
+test "an ink that's pulled ahead through a skipped one is in its usual order" {
   lines = """
     # 1 press
     inks: ma\u{ad}roon, gold, #1
@@ -527,7 +511,7 @@ test "an ink that's pulled ahead through a skipped one is in its usual order" wi
     order: #1 < gold < ma\u{ad}roon
     skip: gold
     """
-  stdout = """
+  expect_sheet(on_six_stations(lines), """
     1 revolution, with 2 screens and 1 dryer
     Skipped: gold
 
@@ -543,26 +527,23 @@ test "an ink that's pulled ahead through a skipped one is in its usual order" wi
         2  flash
         4  print ma\u{ad}roon
 
-    """
-  with_tool(() => {
-    expect run_on_six_stations(lines) == CommandResult { stdout }
-  })
+    """)
 }
 
-test "a control character in the job file doesn't reach the terminal" with scenarios {
+test "a control character in the job file doesn't reach the terminal" {
   with_tool(() => {
     refused = run_command("", input: job_text + "inks: \u{1b}[2J")
     expect refused.exit_code == 2 and not refused.stderr.contains("\u{1b}")
   })
 }
 
-test "the help shows the job format" with scenarios {
+test "the help shows the job format" {
   with_tool(() => {
     expect run_command("--help").stdout.contains("order: white < red")
   })
 }
 
-test "a reader that goes away ends the tool with 141" with scenarios {
+test "a reader that goes away ends the tool with 141" {
   with_tool(() => {
     process = start_command("shirt.job")
     process.close_output()
@@ -570,7 +551,7 @@ test "a reader that goes away ends the tool with 141" with scenarios {
   })
 }
 
-test "README.md's tiger gets its sheet, from a file in another folder" with scenarios {
+test "README.md's tiger gets its sheet, from a file in another folder" {
   job = """
     # A tiger on dark shirts.
     stations: 8
@@ -611,7 +592,7 @@ test "README.md's tiger gets its sheet, from a file in another folder" with scen
   })
 }
 
-test "standard input may have a byte-order mark and Windows line endings" with scenarios {
+test "standard input may have a byte-order mark and Windows line endings" {
   input = "\u{feff}stations: 3\r\ndryers: 1\r\n"
     + "inks: white, red\r\nflash: white, red\r\norder: white < red\r\n"
   stdout = """
@@ -636,7 +617,7 @@ test "standard input may have a byte-order mark and Windows line endings" with s
   })
 }
 
-test "on a full press, the ink with the fewest coats is moved to the start" with scenarios {
+test "on a full press, the ink with the fewest coats is moved to the start" {
   input = """
     stations: 4
     dryers: 1
@@ -644,7 +625,7 @@ test "on a full press, the ink with the fewest coats is moved to the start" with
     coats: 3 of gold, 2 of white
     flash: white
     """
-  stdout = """
+  expect_sheet(input, """
     4 revolutions, with 3 screens and 1 dryer
     Reordered for fewer revolutions: red, gold, white
 
@@ -672,13 +653,10 @@ test "on a full press, the ink with the fewest coats is moved to the start" with
       3  print white (coat 2 of 2)
       4  flash
 
-    """
-  with_tool(() => {
-    expect run_command("", input: input) == CommandResult { stdout }
-  })
+    """)
 }
 
-test "an order holds through a circle of skipped inks" with scenarios {
+test "an order holds through a circle of skipped inks" {
   input = """
     stations: 3
     dryers: 0
@@ -687,7 +665,7 @@ test "an order holds through a circle of skipped inks" with scenarios {
     order: gold < red, black
     skip: red, gold
     """
-  stdout = """
+  expect_sheet(input, """
     1 revolution, with 2 screens and 0 dryers
     Skipped: gold, red
 
@@ -700,13 +678,10 @@ test "an order holds through a circle of skipped inks" with scenarios {
       1  print white
       2  print black
 
-    """
-  with_tool(() => {
-    expect run_command("", input: input) == CommandResult { stdout }
-  })
+    """)
 }
 
-test "a circle is the first reason that's given, and names its skipped ink" with scenarios {
+test "a circle is the first reason that's given, and names its skipped ink" {
   input = """
     stations: 1
     dryers: 0
@@ -717,21 +692,16 @@ test "a circle is the first reason that's given, and names its skipped ink" with
     skip: red
     """
   reason = "its ink order goes in a circle: white < red < black < white"
-  with_tool(() => {
-    expect run_command("", input: input) == failure(1, "the job can't fit: {reason}")
-  })
+  expect_refusal(input, reason)
 }
 
-test "a line that's hidden behind a lone CR is pointed out" with scenarios {
-  with_tool(() => {
-    expect run_on_six_stations("inks: white, red\n# Dark shirts.\rflash: white")
-      == failure(2, "line 4: there's a line break inside this line: end each line with LF or CR LF")
-  })
+test "a line that's hidden behind a lone CR is pointed out" {
+  expect_mistake(
+    "inks: white, red\n# Dark shirts.\rflash: white",
+    "line 4: there's a line break inside this line: end each line with LF or CR LF",
+  )
 }
 
-test "a second stations line is pointed out, even if it agrees with the first" with scenarios {
-  with_tool(() => {
-    expect run_on_six_stations("inks: white, red\nstations: 6")
-      == failure(2, `line 4: there's already a "stations:" line`)
-  })
+test "a second stations line is pointed out, even if it agrees with the first" {
+  expect_mistake("inks: white, red\nstations: 6", `line 4: there's already a "stations:" line`)
 }
