@@ -1,8 +1,7 @@
+import ./helpers { flashed, wet }
 import ./job { Ink }
 import ./model
 
-fn wet(after: List<Size> = []) -> Ink { Ink { name: "wet", after } }
-fn flashed(after: List<Size> = []) -> Ink { Ink { name: "flashed", needs_flash: true, after } }
 fn job_of(inks: List<Ink>) -> Job { Job { stations: 8, dryers: 1, inks } }
 
 test "inks go down as they're listed if that's allowed" {

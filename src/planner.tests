@@ -1,8 +1,7 @@
+import ./helpers { Few, flashed, wet }
 import ./job { Ink }
 import ./model
 
-fn wet(after: List<Size> = []) -> Ink { Ink { name: "wet", after } }
-fn flashed(after: List<Size> = []) -> Ink { Ink { name: "flashed", needs_flash: true, after } }
 fn order_of(job: Job) -> List<Size> { best_plan(job).plan.steps.map(step => step.ink) }
 
 test "a flashed ink is moved to the end only if that saves a revolution" {
@@ -42,8 +41,6 @@ test "every small job in a fixed order takes as many revolutions as a full searc
     }
   }
 }
-
-type Few = Int where 0 <= it <= 3
 
 // The rules may repeat, point forward or form a circle.
 test "a job with any order rules takes as many revolutions as a full search finds" (

@@ -1,16 +1,7 @@
-import ./job_file
-import ./planner
-
-fn report_on(job: Job) -> Text {
-  run = Run(job)
-  found = planner.best_plan(run.job()) catch refusal { return explanation(run, refusal) }
-  setup_sheet(run, found)
-}
-
-fn report_for(text: Str) -> Text { report_on(job_file.parse(text)) }
+import ./helpers { answer_to }
 
 test "the sheet has the layout, and then the work of each revolution" {
-  expect report_for("stations: 10\ndryers: 1\ninks: white, red, gold\nflash: white, red") == """
+  expect answer_to("stations: 10\ndryers: 1\ninks: white, red, gold\nflash: white, red") == """
     2 revolutions, with 3 screens and 1 dryer
 
     Layout
@@ -34,24 +25,23 @@ test "the sheet has the layout, and then the work of each revolution" {
 }
 
 test "a refusal says what's short" {
-  expect report_for("stations: 2\ndryers: 1\ninks: a, b, c")
+  expect answer_to("stations: 2\ndryers: 1\ninks: a, b, c")
     == "it needs 3 stations, for 3 screens, and the press has 2"
-  expect report_for("stations: 3\ndryers: 1\ninks: a, b, c\nflash: b")
+  expect answer_to("stations: 3\ndryers: 1\ninks: a, b, c\nflash: b")
     == "it needs 4 stations, for 3 screens and a dryer, and the press has 3"
-  expect report_for("stations: 8\ndryers: 0\ninks: a, b, c\nflash: a, c")
+  expect answer_to("stations: 8\ndryers: 0\ninks: a, b, c\nflash: a, c")
     == "there's no dryer to flash a, c"
 }
 
 test "a circle is shown as the job file would write it" {
   press = "stations: 8\ndryers: 0\ninks: a, b, c, d\n"
-  expect report_for(press + "order: b < c < d\norder: d < b < a")
+  expect answer_to(press + "order: b < c < d\norder: d < b < a")
     == "its ink order goes in a circle: b < c < d < b"
-  expect report_for(press + "order: c < c") == "its ink order goes in a circle: c < c"
+  expect answer_to(press + "order: c < c") == "its ink order goes in a circle: c < c"
 }
 
 test "the sheet numbers an ink's coats, and shows a revolution in which nothing works" {
-  job = Job { stations: 2, dryers: 1, inks: [Ink { name: "white", coats: 2 }] }
-  expect report_on(job) == """
+  expect answer_to("stations: 2\ndryers: 1\ninks: white\ncoats: 2 of white") == """
     3 revolutions, with 1 screen and 1 dryer
 
     Layout
@@ -71,12 +61,16 @@ test "the sheet numbers an ink's coats, and shows a revolution in which nothing 
 }
 
 test "the sheet names the skipped inks in its second line, and nowhere else" {
-  inks: List<Ink> = [
-    Ink { name: "white", coats: 2, needs_flash: true, is_skipped: true },
-    Ink { name: "red", after: [0] },
-    Ink { name: "gold", is_skipped: true },
-  ]
-  expect report_on(Job { stations: 1, dryers: 0, inks }) == """
+  job_text = """
+    stations: 1
+    dryers: 0
+    inks: white, red, gold
+    coats: 2 of white
+    flash: white
+    order: white < red
+    skip: white, gold
+    """
+  expect answer_to(job_text) == """
     1 revolution, with 1 screen and 0 dryers
     Skipped: white, gold
 
@@ -92,16 +86,16 @@ test "the sheet names the skipped inks in its second line, and nowhere else" {
 test "a circle is shown with the fewest skipped inks that it has to pass through" {
   press = "stations: 8\ndryers: 0\ninks: s, t, a, u, b\nskip: s, t, u\n"
   circle = "its ink order goes in a circle:"
-  expect report_for(press + "order: a < t < s < b < u < a") == "{circle} a < t < s < b < u < a"
-  expect report_for(press + "order: s < b < s") == "{circle} b < s < b"
-  expect report_for(press + "order: a < s < b < a < b") == "{circle} a < b < a"
-  expect report_for(press + "order: a < s < t < a < u < a") == "{circle} a < u < a"
-  expect report_for(press + "order: a < {each("t, u", "u, t")} < a") == "{circle} a < t < a"
+  expect answer_to(press + "order: a < t < s < b < u < a") == "{circle} a < t < s < b < u < a"
+  expect answer_to(press + "order: s < b < s") == "{circle} b < s < b"
+  expect answer_to(press + "order: a < s < b < a < b") == "{circle} a < b < a"
+  expect answer_to(press + "order: a < s < t < a < u < a") == "{circle} a < u < a"
+  expect answer_to(press + "order: a < {each("t, u", "u, t")} < a") == "{circle} a < t < a"
 }
 
 test "a circle of skipped inks doesn't stop the run, and isn't given as a reason" {
   press = "stations: 8\ndryers: 0\ninks: s, t, a, b\nskip: s, t\n"
-  expect report_for(press + "order: b < s < t < s < a") == report_for(press + "order: b < a")
-  expect report_for(press + "order: s < t < s\norder: a < b < a")
+  expect answer_to(press + "order: b < s < t < s < a") == answer_to(press + "order: b < a")
+  expect answer_to(press + "order: s < t < s\norder: a < b < a")
     == "its ink order goes in a circle: a < b < a"
 }

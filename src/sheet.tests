@@ -1,12 +1,9 @@
 // Reads what's printed as an operator would, and follows a sheet one stop at a time. It shares no
 // code with the planner's own check.
 import sim
+import ./helpers { Few, answer_to }
 import ./job { CoatCount, Ink, Job }
-import ./job_file
 import ./model
-import ./planner
-import ./report
-import ./skips { Run }
 
 // The job as the test wrote it. An ink's name is "ink" and its index.
 type Request {
@@ -41,14 +38,6 @@ fn Request.job(self) -> Job {
 
   for (earlier, later) in @rules { inks[later].after.push(earlier) }
   Job { stations: @stations, dryers: @dryers, inks }
-}
-
-// The sheet, or the reason that there's none.
-fn answer_to(job_text: Str) -> Text {
-  parsed = job_file.parse(job_text) catch _ { panic("the job file has no mistake") }
-  run = Run(parsed)
-  found = planner.best_plan(run.job()) catch refusal { return report.explanation(run, refusal) }
-  report.setup_sheet(run, found)
 }
 
 fn Request.answer(self) -> Text { answer_to(@job_text()) }
@@ -158,8 +147,6 @@ test "a shirt that follows the sheet is printed as the job file asks" (
     expect_sheet_works(variant, variant.answer())
   }
 }
-
-type Few = Int where 0 <= it <= 3
 
 fn printed_inks(sheet: Str) -> List<Size> {
   prints = sheet.lines().filter_map(line => line.cut_text("print ink").1)
