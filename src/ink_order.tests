@@ -18,12 +18,12 @@ test "inks that are pulled ahead stay as they're listed" {
 }
 
 test "every set of orders among four inks gives the model's order, or a circle" {
-  for rules in 0..(1 << 12) {
+  for orders in 0..(1 << 12) {
     job = job_of(List.filled_by(4, later => {
       others = List.filled_by(4, ink => Size(ink)).filter(ink => ink != later)
       var ink = wet()
       for at, earlier in others {
-        if (rules & (1 << (3 * later + at))) != 0 { ink.after.push(earlier) }
+        if (orders & (1 << (3 * later + at))) != 0 { ink.after.push(earlier) }
       }
 
       ink

@@ -42,17 +42,17 @@ test "every small job in a fixed order takes as many revolutions as a full searc
   }
 }
 
-// The rules may repeat, point forward or form a circle.
-test "a job with any order rules takes as many revolutions as a full search finds" (
+// The orders may repeat, point forward or form a circle.
+test "a job with any orders takes as many revolutions as a full search finds" (
   more_inks: Few,
   free_stations: Few,
   dryers: Few,
   flashes: [Bool; 4],
-  rules: [(Few, Few)?; 3],
+  orders: [(Few, Few)?; 3],
 ) {
   var inks = List.filled_by(1 + more_inks, ink => Ink { name: "", needs_flash: flashes[ink] })
-  for rule in rules {
-    (later, earlier) = rule else continue
+  for pair in orders {
+    (later, earlier) = pair else continue
     if later < inks.size and earlier < inks.size { inks[later].after.push(earlier) }
   }
 
@@ -118,14 +118,14 @@ test "if only the last flashed ink can start, an earlier one finishes" {
   expect order_on_full_press([coated(2), flashed()]) == [0, 1]
 }
 
-// Each bit of `rules` puts one ink before another.
+// Each bit of `orders` puts one ink before another.
 test "every job of three inks with coats on a full press takes as many revolutions as a search finds" {
   set_time_limit(120s)
-  rules = each(0..64)
+  orders = each(0..64)
   for choice in 0..6.pow(3) {
     var inks = coated_inks(3, choice)
     for bit, (earlier, later) in [(0, 1), (0, 2), (1, 0), (1, 2), (2, 0), (2, 1)] {
-      if (rules & (1 << bit)) != 0 { inks[later].after.push(earlier) }
+      if (orders & (1 << bit)) != 0 { inks[later].after.push(earlier) }
     }
 
     job = Job { stations: 4, dryers: 1, inks }

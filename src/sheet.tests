@@ -10,7 +10,7 @@ type Request {
   stations: Int,
   dryers: Int,
   flashes: List<Bool>,
-  rules: List<(Int, Int)>,
+  orders: List<(Int, Int)>,     // In each pair, the first ink has to go down before the second.
   coats: List<CoatCount> = [],  // An ink that's past the end of this isn't on a coats line.
 }
 
@@ -24,7 +24,7 @@ fn Request.job_text(self) -> Text {
     if @coats.get(ink) is some(count) { text.add("coats: {count} of ink{ink}\n") }
   }
 
-  for (earlier, later) in @rules { text.add("order: ink{earlier} < ink{later}\n") }
+  for (earlier, later) in @orders { text.add("order: ink{earlier} < ink{later}\n") }
   text
 }
 
@@ -36,11 +36,30 @@ fn Request.job(self) -> Job {
     needs_flash: @flashes[ink],
   })
 
-  for (earlier, later) in @rules { inks[later].after.push(earlier) }
+  for (earlier, later) in @orders { inks[later].after.push(earlier) }
   Job { stations: @stations, dryers: @dryers, inks }
 }
 
 fn Request.answer(self) -> Text { answer_to(@job_text()) }
+
+// Keeps just the orders that put an ink before one that's listed above it, which can't make a
+// circle.
+fn Request.without_circles(self) -> Request {
+  Request { ..self, orders: @orders.filter(((earlier, later)) => earlier > later) }
+}
+
+fn Request.without_one_ink_circles(self) -> Request {
+  Request { ..self, orders: @orders.filter(((earlier, later)) => earlier != later) }
+}
+
+type FewCoats = Int where 1 <= it <= 3
+
+data DrawnInk { needs_flash: Bool, rank: Few, coats: FewCoats }
+
+// The orders that go from a lower rank to a higher one, and so can't make a circle.
+fn going_up_in_rank(inks: [DrawnInk], orders: [(Int, Int)]) -> List<(Int, Int)> {
+  orders.filter(((earlier, later)) => inks[earlier].rank < inks[later].rank)
+}
 
 fn counted(count: Int, noun: Str) -> Text {
   if count == 1 { "1 {noun}" } else { "{count} {noun}s" }
@@ -108,7 +127,7 @@ fn expect_sheet_works(request: Request, sheet: Str) {
         expect work == "print ink{ink}" + if coats > 1 { " (coat {coat} of {coats})" } else { "" }
         expect coat == 1 or printed.last() == ink
         expect ring[station] == "screen: ink{ink}" and not is_hot and not awaits_flash
-        expect request.rules.all(((earlier, later)) => later != ink or printed.has(earlier))
+        expect request.orders.all(((earlier, later)) => later != ink or printed.has(earlier))
         printed.push(ink)
         awaits_flash = coat < coats or request.flashes[ink]
       }
@@ -123,23 +142,25 @@ fn expect_sheet_works(request: Request, sheet: Str) {
 
 type Positive = Int where 1 <= it <= 8
 
-// A rule always goes from a lower rank to a higher one, so every job fits.
+data RankedInk { needs_flash: Bool, rank: u8 }
+
+// An order always goes from a lower rank to a higher one, so every job fits.
 test "a shirt that follows the sheet is printed as the job file asks" (
-  inks: List<(Bool, u8)>,
+  inks: List<RankedInk>,
   pairs: List<(u8, u8)>,
   free_stations: Positive,
   dryers: Positive,
   coats: List<CoatCount>,
 ) {
   if inks.is_empty() { return }
-  rules = pairs
+  orders = pairs
     .map(((a, b)) => (Int(a) % inks.size, Int(b) % inks.size))
-    .filter(((a, b)) => inks[a].1 < inks[b].1)
+    .filter(((a, b)) => inks[a].rank < inks[b].rank)
   request = Request {
     stations: inks.size + free_stations,
     dryers,
-    flashes: inks.map(ink => ink.0),
-    rules,
+    flashes: inks.map(ink => ink.needs_flash),
+    orders,
   }
 
   coated = Request { ..request, coats }
@@ -155,9 +176,9 @@ fn printed_inks(sheet: Str) -> List<Size> {
   inks
 }
 
-// The same job, with rules that leave just this order.
+// The same job, with orders that leave just this order.
 fn Request.in_order(self, order: [Size]) -> Request {
-  Request { ..self, rules: List.filled_by(order.size - 1, at => (order[at], order[at + 1])) }
+  Request { ..self, orders: List.filled_by(order.size - 1, at => (order[at], order[at + 1])) }
 }
 
 fn Request.fewest_revolutions(self) -> Int? { model.fewest_revolutions(@job()) }
@@ -166,7 +187,7 @@ fn Request.fewest_revolutions(self) -> Int? { model.fewest_revolutions(@job()) }
 fn quicker_order(request: Request, usual: [Size], finishers: [Size]) -> List<Size> {
   fewest = usual.map(ink => request.coats_of(ink)).min()
   starters = usual.filter(
-    ink => request.coats_of(ink) == fewest and request.rules.all(rule => rule.1 != ink)
+    ink => request.coats_of(ink) == fewest and request.orders.all(((_, later)) => later != ink)
   )
   for last in reverse finishers.sorted() {
     others = usual.filter(ink => ink != last)
@@ -188,8 +209,9 @@ fn expect_tie_breaks(request: Request) {
   is_usual_order_slower = request.in_order(order).fewest_revolutions() != revolutions
   expect sheet.contains("Reordered") == is_usual_order_slower
   if is_usual_order_slower {
-    finishers =
-      order.filter(ink => request.flashes[ink] and request.rules.all(rule => rule.0 != ink))
+    finishers = order.filter(
+      ink => request.flashes[ink] and request.orders.all(((earlier, _)) => earlier != ink)
+    )
     order = quicker_order(request, order, finishers)
   }
 
@@ -202,7 +224,7 @@ fn expect_tie_breaks(request: Request) {
 }
 
 test "ties are broken as README.md says, by a full search's count" (
-  inks: [(Bool, Few); 4],
+  inks: [DrawnInk; 4],
   pairs: List<(Few, Few)>,
   more_stations: Few,
   more_dryers: Few,
@@ -211,21 +233,19 @@ test "ties are broken as README.md says, by a full search's count" (
   expect_tie_breaks(Request {
     stations: 5 + more_stations,
     dryers: 1 + more_dryers,
-    flashes: inks.map(ink => ink.0),
-    rules: pairs.filter(((a, b)) => inks[a].1 < inks[b].1).map(((a, b)) => (Int(a), Int(b))),
+    flashes: inks.map(ink => ink.needs_flash),
+    orders: going_up_in_rank(inks, pairs.map(((a, b)) => (Int(a), Int(b)))),
   })
 }
 
 test "ties are broken as README.md says, for every choice of flashes among three inks" {
   flashes: List<Bool> = [each(false, true), each(false, true), each(false, true)]
-  rules: List<(Int, Int)> = each([], [(1, 2)], [(2, 0)])
-  expect_tie_breaks(Request { stations: each(4..10), dryers: 3, flashes, rules })
+  orders: List<(Int, Int)> = each([], [(1, 2)], [(2, 0)])
+  expect_tie_breaks(Request { stations: each(4..10), dryers: 3, flashes, orders })
 }
 
-type FewCoats = Int where 1 <= it <= 3
-
 test "ties are broken as README.md says in a job with coats, by a full search's count" (
-  inks: [(Bool, Few, FewCoats); 4],
+  inks: [DrawnInk; 4],
   pairs: List<(Few, Few)>,
   more_stations: Few,
   more_dryers: Few,
@@ -234,9 +254,9 @@ test "ties are broken as README.md says in a job with coats, by a full search's 
   full = Request {
     stations: 5,
     dryers: 1 + more_dryers,
-    flashes: inks.map(ink => ink.0),
-    rules: pairs.filter(((a, b)) => inks[a].1 < inks[b].1).map(((a, b)) => (Int(a), Int(b))),
-    coats: inks.map(ink => CoatCount(ink.2)),
+    flashes: inks.map(ink => ink.needs_flash),
+    orders: going_up_in_rank(inks, pairs.map(((a, b)) => (Int(a), Int(b)))),
+    coats: inks.map(ink => CoatCount(ink.coats)),
   }
 
   expect_tie_breaks(full)
@@ -245,21 +265,21 @@ test "ties are broken as README.md says in a job with coats, by a full search's 
 
 test "with a station to spare, an order can save a revolution whichever ink starts" {
   flashes: List<Bool> = [false, true, true, false]
-  request = Request { stations: 7, dryers: 2, flashes, rules: [(0, 3)], coats: [2, 2, 2, 1] }
+  request = Request { stations: 7, dryers: 2, flashes, orders: [(0, 3)], coats: [2, 2, 2, 1] }
   expect_tie_breaks(request)
   expect printed_inks(request.answer()) == [0, 1, 3, 2]
 }
 
 // Any job, which may have a circle, no dryer or too few stations.
-data Drawn { first: Bool, others: List<Bool>, pairs: List<(u8, u8)>, room: Few, dryers: Few }
+data DrawnJob { first: Bool, others: List<Bool>, pairs: List<(u8, u8)>, room: Few, dryers: Few }
 
-fn Drawn.request(self) -> Request {
+fn DrawnJob.request(self) -> Request {
   flashes = [@first] + @others
   Request {
     stations: max(1, flashes.size - 1 + @room),
     dryers: @dryers,
     flashes,
-    rules: @pairs.map(((a, b)) => (Int(a) % flashes.size, Int(b) % flashes.size)),
+    orders: @pairs.map(((a, b)) => (Int(a) % flashes.size, Int(b) % flashes.size)),
   }
 }
 
@@ -267,7 +287,7 @@ fn expect_true_circle(request: Request, reason: Str) {
   circle = reason.strip_prefix("its ink order goes in a circle: ") else panic("it's not a circle")
   inks = circle.split('<').map(name => number(name.trim().trim_prefix("ink")))
   expect inks.size >= 2 and inks.first() == inks.last() and Set.of(inks).size == inks.size - 1
-  for at in 1..inks.size { expect request.rules.has((inks[at - 1], inks[at])) }
+  for at in 1..inks.size { expect request.orders.has((inks[at - 1], inks[at])) }
 }
 
 fn expect_right_answer(request: Request) {
@@ -291,55 +311,55 @@ fn expect_right_answer(request: Request) {
   }
 }
 
-// Most drawn rules have a circle, so the job is tried with only some of them too.
-test "a refusal gives the first reason that's true of the job" (drawn: Drawn) {
+// Most drawn orders have a circle, so the job is tried with only some of them too.
+test "a refusal gives the first reason that's true of the job" (drawn: DrawnJob) {
   request = drawn.request()
   expect_right_answer(request)
-  expect_right_answer(Request { ..request, rules: request.rules.filter(((a, b)) => a != b) })
-  expect_right_answer(Request { ..request, rules: request.rules.filter(((a, b)) => a > b) })
+  expect_right_answer(request.without_one_ink_circles())
+  expect_right_answer(request.without_circles())
 }
 
 test "a job with coats is refused for the first reason that's true of it" (
-  drawn: Drawn,
+  drawn: DrawnJob,
   coats: List<CoatCount>,
 ) {
   request = Request { ..drawn.request(), coats }
   expect_right_answer(request)
-  ordered = Request { ..request, rules: request.rules.filter(((a, b)) => a > b) }
+  ordered = request.without_circles()
   expect_right_answer(ordered)
   expect_right_answer(Request { ..ordered, flashes: ordered.flashes.map(_ => false) })
 }
 
-test "coats lines whose counts are all 1 don't change the answer" (drawn: Drawn) {
+test "coats lines whose counts are all 1 don't change the answer" (drawn: DrawnJob) {
   whole = drawn.request()
-  for request in [whole, Request { ..whole, rules: whole.rules.filter(((a, b)) => a > b) }] {
+  for request in [whole, whole.without_circles()] {
     coats = request.flashes.map(_ => CoatCount(1))
     expect Request { ..request, coats }.answer() == request.answer()
   }
 }
 
-// Drawn rules seldom have a long circle as their only one.
-test "a long circle is named in full" (drawn: Drawn) {
+// Drawn orders seldom have a long circle as their only one.
+test "a long circle is named in full" (drawn: DrawnJob) {
   request = drawn.request()
   var inks = List<Int>()
   for ink in 0..request.flashes.size { inks.insert(Sim.below(ink + 1), ink) }
 
   // The inks from `length` on hang from the circle, and aren't in it.
   length = 1 + Sim.below(inks.size)
-  rules =
+  orders =
     List.filled_by(inks.size - 1, at => (inks[at], inks[at + 1])) + [(inks[length - 1], inks[0])]
-  expect_right_answer(Request { ..request, rules })
+  expect_right_answer(Request { ..request, orders })
 }
 
-test "moving and repeating order lines doesn't change the answer" (drawn: Drawn) {
+test "moving and repeating order lines doesn't change the answer" (drawn: DrawnJob) {
   whole = drawn.request()
-  for rules in [whole.rules.filter(((a, b)) => a != b), whole.rules.filter(((a, b)) => a > b)] {
+  for request in [whole.without_one_ink_circles(), whole.without_circles()] {
     var moved = List<(Int, Int)>()
-    for rule in rules {
-      for _ in 0..sim.one_of([1, 2]) { moved.insert(Sim.below(moved.size + 1), rule) }
+    for pair in request.orders {
+      for _ in 0..sim.one_of([1, 2]) { moved.insert(Sim.below(moved.size + 1), pair) }
     }
 
-    expect Request { ..whole, rules: moved }.answer() == Request { ..whole, rules }.answer()
+    expect Request { ..request, orders: moved }.answer() == request.answer()
   }
 }
 
@@ -377,7 +397,7 @@ fn expect_as_if_taken_out(request: Request, left: [Size], skipped: [Size]) {
 }
 
 test "skipping inks gives the answer for a file that never had them, but has the same order" (
-  inks: [(Bool, Few, FewCoats); 7],
+  inks: [DrawnInk; 7],
   pairs: List<(u8, u8)>,
   room: Few,
   dryers: Few,
@@ -385,25 +405,25 @@ test "skipping inks gives the answer for a file that never had them, but has the
   all = List.filled_by(inks.size, ink => Size(ink))
   printed = Sim.below(inks.size)
   left = all.filter(ink => ink == printed or Sim.below(2) == 0)
-  rules = pairs.map(((a, b)) => (Int(a) % inks.size, Int(b) % inks.size))
-  ranked = rules.filter(((a, b)) => inks[a].1 < inks[b].1)
-  among_skipped = rules.filter(((a, b)) => not left.has(a) and not left.has(b))
-  for some_rules in [rules, ranked, ranked + rules.first_items(1), ranked + among_skipped] {
+  orders = pairs.map(((a, b)) => (Int(a) % inks.size, Int(b) % inks.size))
+  ranked = going_up_in_rank(inks, orders)
+  among_skipped = orders.filter(((a, b)) => not left.has(a) and not left.has(b))
+  for some_orders in [orders, ranked, ranked + orders.first_items(1), ranked + among_skipped] {
     request = Request {
       stations: left.size + room,
       dryers,
-      flashes: inks.map(ink => ink.0),
-      rules: some_rules,
-      coats: inks.map(ink => CoatCount(ink.2)),
+      flashes: inks.map(ink => ink.needs_flash),
+      orders: some_orders,
+      coats: inks.map(ink => CoatCount(ink.coats)),
     }
 
     expect_as_if_taken_out(request, left, all.filter(ink => not left.has(ink)))
   }
 }
 
-test "an empty skip line doesn't change the answer" (drawn: Drawn, coats: List<CoatCount>) {
+test "an empty skip line doesn't change the answer" (drawn: DrawnJob, coats: List<CoatCount>) {
   whole = Request { ..drawn.request(), coats }
-  for request in [whole, Request { ..whole, rules: whole.rules.filter(((a, b)) => a > b) }] {
+  for request in [whole, whole.without_circles()] {
     expect answer_to(request.job_text() + "skip:") == request.answer()
   }
 }
