@@ -1,8 +1,10 @@
 #!/bin/sh
 # Runs jobs far larger than any real press through the built program, $PROGRAM.
 set -eu
+. "$(dirname "$0")/checks.sh"
 
 inks=100000
+most=9223372036854775807
 
 # Writes a job in which every ink is flashed, and goes down before the one that's listed above it.
 chain() {
@@ -15,65 +17,54 @@ chain() {
   }'
 }
 
+# Takes the stations, the dryers, the coats that each ink gets, and the sheet's first line.
 expect_summary() {
-  chain "$1" "$2" | "$PROGRAM" > out
-  [ "$(head -n 1 out)" = "$3" ] || { echo "expected '$3', but got '$(head -n 1 out)'"; exit 1; }
-  [ "$(grep -c '  print ' out)" = $inks ]
+  checking "a chain with stations: $1, dryers: $2 and coats: $3"
+  { chain "$1" "$2"; [ "$3" = 1 ] || seq -f "coats: $3 of ink%.0f" $inks; } |
+    expect_exit 0 "$PROGRAM"
+  expect_equal 'the first line' "$(head -n 1 out)" "$4"
+  expect_equal 'the number of prints' "$(grep -c '  print ' out)" $(($3 * inks))
 }
 
-most=9223372036854775807
-expect_summary 100001 1 '100,000 revolutions, with 100,000 screens and 1 dryer'
-expect_summary 200000 100000 '2 revolutions, with 100,000 screens and 50,000 dryers'
-expect_summary $most $most '1 revolution, with 100,000 screens and 100,000 dryers'
-
-# The same job, with nine coats of each ink.
-expect_summary_with_coats() {
-  { chain "$1" "$2"; seq -f 'coats: 9 of ink%.0f' $inks; } | "$PROGRAM" > out
-  [ "$(head -n 1 out)" = "$3" ] || { echo "expected '$3', but got '$(head -n 1 out)'"; exit 1; }
-  [ "$(grep -c '  print ' out)" = $((9 * inks)) ]
-}
-
-expect_summary_with_coats 100001 1 '900,008 revolutions, with 100,000 screens and 1 dryer'
-expect_summary_with_coats $most $most '800,001 revolutions, with 100,000 screens and 100,000 dryers'
+expect_summary 100001 1 1 '100,000 revolutions, with 100,000 screens and 1 dryer'
+expect_summary 200000 100000 1 '2 revolutions, with 100,000 screens and 50,000 dryers'
+expect_summary $most $most 1 '1 revolution, with 100,000 screens and 100,000 dryers'
+expect_summary 100001 1 9 '900,008 revolutions, with 100,000 screens and 1 dryer'
+expect_summary $most $most 9 '800,001 revolutions, with 100,000 screens and 100,000 dryers'
 
 # Skips each ink whose number isn't a multiple of $1. The rest still go down from last to first.
 expect_order_with_skips() {
+  checking "a chain with one ink in $1 printed"
   { chain $most $most; seq $inks | awk -v step="$1" '$1 % step { print "skip: ink" $1 }'; } |
-    "$PROGRAM" > out
-  seq -f 'ink%.0f' $inks "-$1" 1 > expected
-  sed -n 's/.*  print //p' out | cmp - expected
-  [ "$(sed -n 's/^Skipped: //p' out | wc -w)" -eq $((inks - inks / $1)) ]
+    expect_exit 0 "$PROGRAM"
+  seq -f 'ink%.0f' $inks "-$1" 1 | expect_prints
+  skipped=$(sed -n 's/^Skipped: //p' out | wc -w)
+  expect_equal 'the number of skipped inks' $((skipped)) $((inks - inks / $1))
 }
 
 expect_order_with_skips 2
 expect_order_with_skips 50000
 
-# A circle goes through all the inks, and only one of them is printed.
-code=0
-{ chain $most 1; echo "order: ink1 < ink$inks"; seq -f 'skip: ink%.0f' 2 $inks; } |
-  "$PROGRAM" 2> err || code=$?
-[ $code = 1 ]
-grep -q "goes in a circle: ink1 < ink$inks < ink$((inks - 1)) < " err
+checking 'a circle through all the inks'
+{ chain $most 1; echo "order: ink1 < ink$inks"; } | expect_exit 1 "$PROGRAM"
+expect_text err 'goes in a circle'
 
-# One ink pulls all the others ahead of it, and its order names them from last to first.
+checking 'a circle through all the inks, of which only one is printed'
+{ chain $most 1; echo "order: ink1 < ink$inks"; seq -f 'skip: ink%.0f' 2 $inks; } |
+  expect_exit 1 "$PROGRAM"
+expect_text err "goes in a circle: ink1 < ink$inks < ink$((inks - 1)) < "
+
+checking 'one ink that pulls all the others ahead of it, and names them from last to first'
 awk -v most=$most -v inks=$inks 'BEGIN {
   print "stations: " most "\ndryers: 0\ninks: top"
   for (i = 1; i <= inks; i++) print "inks: ink" i
   printf "order: ink" inks
   for (i = inks - 1; i >= 1; i--) printf ", ink" i
   print " < top"
-}' | "$PROGRAM" > out
-{ seq -f 'ink%.0f' $inks; echo top; } > expected
-sed -n 's/.*  print //p' out | cmp - expected
+}' | expect_exit 0 "$PROGRAM"
+{ seq -f 'ink%.0f' $inks; echo top; } | expect_prints
 
-code=0
-{ chain $most 1; echo "order: ink1 < ink$inks"; } | "$PROGRAM" 2> err || code=$?
-[ $code = 1 ]
-grep -q 'goes in a circle' err
-
-# The first ink is typed another way on the last line.
-code=0
-{ chain $most 1; echo "inks: INK1"; } | "$PROGRAM" > out 2> err || code=$?
-[ $code = 2 ]
-[ ! -s out ]
-grep -qF "line $((3 * inks + 2)): \"INK1\" is listed twice, first as \"ink1\"" err
+checking 'the first ink typed another way on the last line'
+{ chain $most 1; echo "inks: INK1"; } | expect_exit 2 "$PROGRAM"
+expect_empty out
+expect_text err "line $((3 * inks + 2)): \"INK1\" is listed twice, first as \"ink1\""
