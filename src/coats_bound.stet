@@ -131,8 +131,6 @@ proof fn cut_plan_is_valid(job: Job, plan: Plan, single: Plan) {
 
   prove every at in 1..single.steps.size {
     is_done_by(job, single.steps[at - 1], single.steps[at].print)
-  } by {
-    span_of(job, plan, at)
   }
 
   prove has_one_layout(job, single)
@@ -252,7 +250,6 @@ pub proof fn one_dryer_count_holds(job: Job, plan: Plan) {
   claim revolutions_for(job, print_order(plan)) + extra_coats(job) <= plan.revolutions
 
   valid_plan_has_room(job, plan)
-  prove is_print_order(job, print_order(plan))
   if job.stations > job.inks.size + 1 {
     undercoats_take_revolutions(job, plan)
   } else {

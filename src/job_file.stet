@@ -169,7 +169,6 @@ fn Draft.add_coats(edit self, list: Str) {
   if list.is_empty() { return }
   items = list.split(',').map(item => unicode.trim(item))
   for at, item in items {
-    invariant if (old self).knows_spellings() { @knows_spellings() }
     invariant extends(@inks, old @inks) and forgets_no_count(@given_coats, old @given_coats)
     invariant every done in items[..at] { records_item(@given_coats, done) }
 
@@ -210,7 +209,6 @@ fn Draft.add_order(edit self, value: Str) {
   if groups.any(group => group.is_empty()) { fail Problem.blank_name }
 
   for at in 1..groups.size {
-    invariant extends(@inks, old @inks) and @inks.size == old @inks.size
     invariant every done in 1..at { all_follow(@inks, groups[done], groups[done - 1]) }
 
     @put_after(groups[at], groups[at - 1])

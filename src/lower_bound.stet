@@ -212,7 +212,6 @@ pub proof fn only_dryer_idles(job: Job, plan: Plan, dryer: Int, hot: Size) {
   } else if revolution > 1 {
     // The dryer sits out the pass just before this screen prints.
     prove not has_flash(plan.steps, revolution - 1, dryer)
-    once_a_revolution(job, plan, dryer, revolution - 1)
   } else {
     // The screen prints at the very first stop, so its ink is the first.
     prove if hot > 0 {

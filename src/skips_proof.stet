@@ -95,12 +95,6 @@ proof fn starts_with_one_step(job: Job, top: Size, skipped: [Size]) {
   }
 
   prove every ink: Size {
-    if must_follow(job, top, ink) { goes_under(job, ink, top) }
-  } by {
-    goes_under_by(job, ink, top, Between { count: 0 })
-  }
-
-  prove every ink: Size {
     every between: Between {
       if is_under_by(job, ink, top, between.count) and between.count > 0 {
         goes_under_any(job, ink, skipped)
@@ -119,7 +113,6 @@ proof fn starts_with_one_step(job: Job, top: Size, skipped: [Size]) {
     }
   } by {
     one_step_up(job, top, skipped, ink, max(between.count, 0))
-    goes_under_by(job, ink, top, Between { count: max(between.count, 0) + 1 })
   }
 }
 
