@@ -1,14 +1,26 @@
 # Carousel Press Setup Planner
 
-Arranges screens, dryers and cooling gaps around a rotary shirt press, so that a job prints in the
-fewest revolutions. It prints one fixed layout and the stations that work on each revolution, or
-says why the job can't fit.
+This command works out how to set up a carousel press, so that a T-shirt job prints in the fewest
+revolutions. You describe the job in a short file. It prints a setup sheet, or says why the job can't
+fit on your press.
 
-Build it with `stet build`, and give it a job file, by name or on standard input:
+A carousel press carries shirts around a ring, one stop at a time.
 
+- A **station** is one of the places where a shirt stops. For the whole job, it holds a screen that
+  prints one ink, holds a dryer, or stands empty.
+- A **flash** is a dryer heating the ink until it's dry to the touch. That leaves the shirt too hot to
+  print at the next stop, so the station there has to be empty or idle.
+- A **revolution** is one trip around the ring. A crowded job takes several, with different stations
+  working on each.
+
+## Planning a job
+
+From this folder, build the program and give it a job file:
+
+    stet build
     tmp/main examples/tiger.job
 
-That file is:
+That file asks for five inks, of which two are flashed, with the white base first and black last:
 
     # A tiger on dark shirts.
     stations: 8
@@ -42,7 +54,11 @@ One revolution would take nine stations, so the plan has two:
       6  print navy
       7  print black
 
-Stations are numbered in the order that a shirt meets them, and the last is next to station 1.
+The layout says what to put at each station, and the rest of the sheet says which stations work on
+each revolution. Stations are numbered in the order that a shirt meets them, and the last is next to
+station 1.
+
+If you name no file, or name `-`, the job is read from standard input.
 
 The exit code is 0 for a plan, 1 if the job can't fit, 2 for a mistake in the job file or the command
 line, and 3 if the plan couldn't be written. A closed pipe, as after `| head`, ends it with 141.
@@ -202,77 +218,36 @@ not. Two shapes of job are slower:
 
 ## How sure it is
 
-The command reads the job, works out a plan or a refusal, and prints it. The planning is proved, for
-the job as it was read. The reading is partly proved. The printing is only tested, except where this
-list says otherwise, so no proof says that the sheet's stations and steps match the plan.
+`stet prove --thorough` checks the proofs, and `stet test --thorough --scripts` runs the tests. The
+proofs trust Stet's own libraries.
 
-**Proved,** about any job file that's accepted:
-- No ink, flash, order or skip outside a comment is lost. That no ink, flash or order is added, and
-  that the station and dryer counts are read correctly, is only tested.
-- An ink is skipped only if a `skip` line names it, so every other listed ink is in the plan.
-- No line starts with `#` and a digit, so no such line is taken for a comment.
-- An ink on a `coats` line gets the count that's read there. Reading `2 of white` as a count and a
-  name is only tested.
-- No name has a stray colon or `#`, and no ink is listed twice. Which colons and `#`s are stray, and
-  which spellings count as one ink, with invisible characters or without, is only tested.
-- Every name has a character that's neither invisible nor white space.
+### Proved
 
-**Proved,** about skipping:
-- Just the skipped inks are left out of the plan. The press stays the same, and the other inks keep
-  their coats, their flashes and their order in the list.
-- One printed ink has to follow another only if the job says so, directly or through skipped inks,
-  and no such order is lost.
-- If nothing is skipped, the job is planned just as it was read.
-- If any ink is skipped, the sheet has a `Skipped:` line that names all of them and no others.
+- **Reading.** An accepted file loses no ink, flash, order or skip, nor a count of coats once that's
+  read. Only a `skip` line skips an ink. No name is blank, and no line starts with `#` and a digit.
+  Every name has passed the checks for a stray colon, a stray `#` and a repeat.
+- **Skipping.** Just the skipped inks are left out, and the sheet names them. The others keep their
+  coats, flashes and orders, even through skipped inks, and gain none.
+- **The plan keeps the rules,** for the job as it was read:
+  - Each ink gets exactly its coats, in a row and from one screen, after the inks that it has to follow.
+  - Just the coats that need a flash get one, at the next dryer and before anything else is printed.
+  - Nothing is printed at the stop right after a flash.
+  - Each station holds one thing, and the press has enough stations and dryers.
+- **The plan is the best.** None that keeps those rules takes fewer revolutions, or prints the same
+  order as quickly with fewer dryers. The inks leave their usual order, and the sheet has a
+  `Reordered` line, just if that saves a revolution.
+- **A refusal is right.** No plan keeps those rules, and the reason is true.
+- **Planning always ends,** and neither it nor wording a sheet can crash, unless memory runs out or
+  the job has 2^63 orders.
 
-**Proved,** about the plan for the inks that are left:
-- It keeps these rules:
-  - Every ink gets exactly its coats, in a row and from one screen, after the last coats of the inks
-    that have to go before it.
-  - No coat lands on an earlier coat of the same ink until that has been flashed and has cooled.
-  - An ink on a `flash` line is flashed after its last coat, before any other ink is printed. No
-    other ink's last coat is flashed.
-  - Nothing is printed at the stop right after a flash, even across revolutions.
-  - Each station holds one thing, and the plan uses no more stations or dryers than the press has.
-- No plan that keeps those rules takes fewer revolutions.
-- Every flash is at the first dryer that the shirt meets after the print.
-- The inks go down as they're listed, with those that an ink has to follow pulled ahead of it, unless
-  another order saves a revolution.
-- The sheet has a `Reordered` line above its layout just if every plan in that usual order takes more
-  revolutions. The line's words and names are only tested.
-- No plan prints the same order as quickly with fewer dryers.
-- A job is only refused as not fitting if no plan keeps those rules, and the reason is true: the ink
-  order goes in a circle, there's no dryer for a flash, or there are too few stations.
-- Once the file is read, there's always a plan or a refusal, and wording a plan's sheet can't crash,
-  unless memory runs out or the job has 2^63 orders. That reading the file and wording a refusal
-  don't crash is only tested.
+### Only tested
 
-The proofs trust Stet's own libraries, such as those that split and trim the file's text.
-
-**Checked on every run** as well: the plan is tested against its five rules above before it's printed.
-That check is proved to pass, so it only matters to a build that was made without the proofs.
-
-**Only tested.**
-- The rest of reading a job file: that a good file is accepted, its station and dryer counts, the
-  order of its list of inks, that nothing is added to the job, such as coats or a flash for an ink
-  that isn't given any, and the mistakes that are reported. Files are generated with groups, chains,
-  coats, skips, odd names and lines in any order.
-- That the rules for names catch the slips above, and allow other names. Generated files have lines
-  run together, wrapped lists, notes at the ends of lines, and inks typed with any capitals, accents,
-  spaces and invisible characters.
-- That no line is hidden behind a stray line break, since the proof only ends a line at LF or CR LF.
-  Each of Unicode's other line breaks is tried in generated files.
-- That the rules are SPEC.md's, and that an extra flash never helps: small jobs, with coats and
-  without, are compared with a search of every layout.
-- Which inks are moved to save a revolution, that spare stations are at the end, which reason is
-  given if there are several, and that moving `order` lines or adding counts of 1 changes nothing.
-  These use generated jobs.
-- That the `Skipped:` line comes second, names each ink once and as listed, and is absent if nothing
-  is skipped.
-- That an empty `skip` line changes nothing, and which skipped inks a circle is shown to pass through.
-  Generated jobs that skip inks are also compared with files that never had those inks.
-- The words that are printed. For generated jobs, a test follows the sheet stop by stop, checks the
-  counts in its first line and the inks in its `Reordered` line, and checks each refusal's message
-  against the job.
-- The exit codes, jobs of 100,000 inks, with one coat each or nine, and that skipping a group of 2,000
-  is quick.
+- The rest of reading is only tested: that good files are accepted and mistakes are reported without
+  a crash, that numbers and the order of the list are read correctly, that nothing is added, and that
+  no line hides behind a stray line break. So is what the checks on names count as stray or repeated.
+- The rest of what's printed is only tested, as are the exit codes. No proof says that the sheet
+  matches the plan, but tests follow generated sheets stop by stop.
+- The remaining choices are only tested: which inks are moved, where spare stations go, and which of
+  several reasons is given.
+- Small jobs are compared with a search of every layout, to test that the proved rules are SPEC.md's.
+  Scripts try jobs of 100,000 inks, and time the skipping of large groups.
