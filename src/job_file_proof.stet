@@ -73,8 +73,11 @@ spec fn get_their_coats(inks: [Ink], list: Str) -> Bool {
   }
 }
 
+// The same as `keeps_line`, but for coats.
 spec fn keeps_coats(inks: [Ink], line: Str) -> Bool {
-  if key_and_value(line) is some((:coats, list)) { get_their_coats(inks, list) } else { true }
+  if is_ignored(line) { return true }
+  (key, value) = key_and_value(line) else return false
+  key != :coats or get_their_coats(inks, value)
 }
 
 // Whether the count in an item such as "2 of a" is on record for its ink.
